@@ -1,0 +1,25 @@
+# Notes
+
+## Open questions
+1. **Does a drive's sequence number survive a rebuild?** SPEC.md doesn't say. If it started over
+   too, a late report from a drive's first power-on would look exactly like a rebuild, and a
+   duplicate could count the same wear twice. So the datagram requires a sequence number that only
+   rises, rebuilds included. It has 64 bits, so firmware can use a clock. A drive that starts its
+   sequence over is ignored until it passes its old number.
+2. **What about a rebuild that doesn't lower the power-on count?** A drive that was powered on only
+   once starts over at the same count. So a newer report also opens an epoch if its count is the
+   same and its bytes written fell. If the count rose, a fall is taken for counters lost in a power
+   cut, since a false epoch would double the drive's wear for good. So a rebuild is missed if no
+   report arrives until the count has passed its old value.
+3. **Should reports be signed?** SPEC.md lets anyone send datagrams, so they aren't. Whoever knows a
+   serial can inflate its totals or silence it with a huge sequence number, and anyone can fill the
+   table with invented serials. None of that can lower a total.
+
+## Rules that must always hold
+1. A drive's lifetime totals never go down, whatever order reports arrive in, even across a crash.
+2. A report that arrives twice counts once.
+3. A rebuild opens a new epoch, and a closed epoch's totals never change again.
+4. A late report is never taken for a rebuild.
+5. A malformed datagram changes nothing and gets no reply.
+6. No choice of serials can slow the table down or mix two drives up.
+7. A reply is never larger than its query, so a forged sender can't be flooded through us.
