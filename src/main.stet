@@ -1,0 +1,47 @@
+// wear-collector --listen HOST:PORT [--data DIR]
+//
+// A UDP server that collects the wear counters of storage drives. README.md has the datagrams.
+import cli
+import net
+import serving
+import system
+import tasks
+import server/saved_state
+import ./collector
+import ./state { database }
+
+data Options is cli.Cli {
+  listen: net.Address,  // where to receive datagrams
+  data: cli.File?,      // the folder that holds the table of drives (data by default)
+}
+
+type SocketFailed {}
+
+SocketFailed is Shown {
+  fn text(self) -> LogLine { "the socket failed" }
+}
+
+fn serve_until_stopped(address: net.Address) {
+  _serving = serving.begin()
+  socket = net.listen_udp(address.host, address.port)
+  port = LocalPort.of_socket(socket) else fail SocketFailed {}
+  Console.line("listening on {address.line_with_port(port)}")
+  tasks.cancel_when(
+    () => {
+      collector.serve(socket)
+      if not tasks.is_canceled() { fail SocketFailed {} }
+    },
+    () => { _ = Signal.wait_for_term() },
+  )
+}
+
+// The exit code is 2 for a bad option, 3 if the data is in use, 4 if it's damaged, and 1 for any
+// other failure.
+fn main() {
+  system.private_file_modes()
+  options = cli.read<Options>("wear-collector")
+  data: Path = options.data?.path() else "data"
+  with saved_state.Store = database.open_in(data) {
+    database.upkeep().run(() => serve_until_stopped(options.listen))
+  }
+}
