@@ -3,6 +3,9 @@ import server/store
 
 pub const max_serial_size = 20
 
+// A quota, since anyone can send a report that opens an epoch.
+pub const max_epochs = 100
+
 pub type Serial = Text where 1 <= it.size <= max_serial_size and it.bytes.all(c => c is '!'..='~')
 
 // A drive's running totals since it was built or last rebuilt.
@@ -13,21 +16,55 @@ pub data Reading { sequence: u64, power_ons: u32, counters: Counters }
 
 pub data Report { serial: Serial, reading: Reading }
 
-pub type Drive { pub readonly newest: Reading, pub readonly open_epoch: Counters }
+// Counters added up over epochs, which can take more than 64 bits.
+pub data Lifetime { bytes_written: i128, erase_cycles: i128, reallocated_blocks: i128 }
+
+// An epoch is the time between two rebuilds.
+pub type Drive {
+  pub readonly newest: Reading,
+  pub readonly closed_epochs: List<Counters> = [],  // oldest first
+  pub readonly open_epoch: Counters,
+} where closed_epochs.size < max_epochs
 
 pub Drive is store.Row
 
-pub type Outcome = first_seen | updated | stale
+pub type Outcome = first_seen | updated | stale | opened_epoch(Int) | too_many_epochs
 
 pub fn Drive.new(first: Reading) -> Drive { Drive { newest: first, open_epoch: first.counters } }
 
-// Counters are running totals, so a duplicate or a late reading has nothing to add.
+pub fn Drive.epochs(self) -> List<Counters> { @closed_epochs + [@open_epoch] }
+
+pub fn lifetime(epochs: [Counters]) -> Lifetime {
+  Lifetime {
+    bytes_written: epochs.sum(epoch => i128(epoch.bytes_written)),
+    erase_cycles: epochs.sum(epoch => i128(epoch.erase_cycles)),
+    reallocated_blocks: epochs.sum(epoch => i128(epoch.reallocated_blocks)),
+  }
+}
+
 pub fn Drive.merge(edit self, reading: Reading) -> Outcome {
+  // Counters are running totals, so a duplicate or a late reading has nothing to add. This comes
+  // first, because a late reading's lower power-on count would pass for a rebuild.
   if reading.sequence <= @newest.sequence { return :stale }
 
-  @open_epoch = highest(@open_epoch, reading.counters)
+  if not was_rebuilt(@newest, reading) {
+    @open_epoch = highest(@open_epoch, reading.counters)
+    @newest = reading
+    return :updated
+  }
+
+  if @closed_epochs.size + 1 == max_epochs { return :too_many_epochs }
+  @closed_epochs.push(@open_epoch)
+  @open_epoch = reading.counters
   @newest = reading
-  :updated
+  :opened_epoch(@closed_epochs.size + 1)
+}
+
+// A drive that was powered on only once starts over at the same count, and then its bytes written
+// give it away. If they fall while the count rises, it only lost some in a power cut.
+fn was_rebuilt(earlier: Reading, later: Reading) -> Bool {
+  if later.power_ons != earlier.power_ons { return later.power_ons < earlier.power_ons }
+  later.counters.bytes_written < earlier.counters.bytes_written
 }
 
 fn highest(a: Counters, b: Counters) -> Counters {

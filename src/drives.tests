@@ -18,4 +18,52 @@ test "counters that were lost in a power cut don't lower the totals" {
   after_cut = Counters { bytes_written: 9_000, erase_cycles: 101, reallocated_blocks: 9 }
   expect drive.merge(Reading { sequence: 2, power_ons: 6, counters: after_cut }) is :updated
   expect drive.open_epoch == Counters { ..counters(10), erase_cycles: 101 }
+
+  // It's still below its old totals, and that's no sign of a rebuild.
+  catching_up = Counters { ..after_cut, bytes_written: 9_500 }
+  expect drive.merge(Reading { sequence: 3, power_ons: 6, counters: catching_up }) is :updated
+}
+
+test "an idle drive stays in its epoch" {
+  var drive = Drive(reading(1, 5, 10))
+  expect drive.merge(reading(2, each(5, 6), 10)) is :updated
+  expect drive.epochs() == [counters(10)]
+}
+
+test "a lower power-on count opens an epoch, and the lifetime adds them up" {
+  var drive = Drive(reading(1, 5, 10))
+  wear: u64 = each(0, 3, 10, 50)
+  expect drive.merge(reading(2, each(0, 1, 4), wear)) == :opened_epoch(2)
+  expect drive.epochs() == [counters(10), counters(wear)]
+  total = i128(10 + wear)
+  expect lifetime(drive.epochs())
+    == Lifetime { bytes_written: total * 1000, erase_cycles: total * 10, reallocated_blocks: total }
+}
+
+test "a drive that is rebuilt during its first power-on opens an epoch" {
+  var drive = Drive(reading(1, 1, 10))
+  expect drive.merge(reading(2, 1, 3)) == :opened_epoch(2)
+  expect drive.epochs() == [counters(10), counters(3)]
+}
+
+test "a late reading from a closed epoch changes neither epoch" {
+  var drive = Drive(reading(1, 5, 10))
+  expect drive.merge(reading(3, 1, 2)) == :opened_epoch(2)
+  expect drive.merge(reading(2, 5, 11)) is :stale
+  expect drive.epochs() == [counters(10), counters(2)]
+}
+
+test "the largest counters add up exactly in the most epochs, and one more rebuild is refused" {
+  most = u64.max_value()
+  worn = Counters { bytes_written: most, erase_cycles: most, reallocated_blocks: most }
+  var drive = Drive(Reading { sequence: 1, power_ons: 200, counters: worn })
+  for number in 2..=100 {
+    rebuilt = Reading { sequence: u64(number), power_ons: u32(200 - number), counters: worn }
+    expect drive.merge(rebuilt) == :opened_epoch(number)
+  }
+
+  expect lifetime(drive.epochs()).bytes_written == i128(most) * 100
+  before = copy drive
+  expect drive.merge(reading(101, 1, 0)) is :too_many_epochs
+  expect drive == before
 }

@@ -20,6 +20,6 @@ pub fn State.merge(edit self, report: Report) -> Outcome {
   }
 
   outcome = drive.merge(report.reading)
-  if outcome is not :stale { @drives.put(report.serial, drive) }
+  if outcome is :updated | :opened_epoch(_) { @drives.put(report.serial, drive) }
   outcome
 }
