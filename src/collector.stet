@@ -1,4 +1,4 @@
-// Receives datagrams, and saves the reports among them.
+// Receives datagrams, saves the reports and answers the queries.
 import logging
 import net
 import server/rules
@@ -16,9 +16,12 @@ pub fn serve(socket: net.Socket) {
   loop {
     bytes.clear()
     match Udp.receive(socket, edit bytes, max_datagram_size) {
-      :ok(_, _) => {
-        :report(report) = wire.parse(bytes) catch _ { continue }
-        save(report)
+      :ok(_, sender) => {
+        request = wire.parse(bytes) catch _ { continue }
+        match request {
+          :report(report) => save(report)
+          :query(query) => answer(socket, sender, query)
+        }
       }
       :refused | :timed_out => {}
       :closed | :canceled | :malformed => return
@@ -30,4 +33,10 @@ fn save(report: Report) {
   _ = database.change(rules.no_caller(), (state, _) => state.merge(report)) catch e {
     logging.error("couldn't save a report", [("error", "{e}")])
   }
+}
+
+// A reply shows only what's on disk, so a crash can't take back a total that someone has seen.
+fn answer(socket: net.Socket, asker: net.Peer, query: wire.Query) {
+  // Any datagram can be lost, so the asker has to be ready to ask again.
+  _ = Udp.reply(socket, asker, wire.reply(query, database.state().epochs(query.serial)))
 }

@@ -1,4 +1,4 @@
-import ./samples { counters, reading }
+import ./samples { counters, reading, total }
 
 test "a newer reading raises the totals" {
   var drive = Drive(reading(1, 5, 10))
@@ -35,9 +35,7 @@ test "a lower power-on count opens an epoch, and the lifetime adds them up" {
   wear: u64 = each(0, 3, 10, 50)
   expect drive.merge(reading(2, each(0, 1, 4), wear)) == :opened_epoch(2)
   expect drive.epochs() == [counters(10), counters(wear)]
-  total = i128(10 + wear)
-  expect lifetime(drive.epochs())
-    == Lifetime { bytes_written: total * 1000, erase_cycles: total * 10, reallocated_blocks: total }
+  expect lifetime(drive.epochs()) == total(10 + wear)
 }
 
 test "a drive that is rebuilt during its first power-on opens an epoch" {

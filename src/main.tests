@@ -1,7 +1,11 @@
 // These tests run the real main on a simulated network, disk and clock.
-import server/scenarios { checkpoint, send_sigterm, stored_rows, udp_connect_to, write_bytes }
-import ./drives { Reading }
-import ./samples { reading, report_bytes }
+import server/scenarios {
+  checkpoint, power_loss, send_sigterm, start, stored_rows, udp_connect_to, write_bytes,
+}
+import ./drives { Counters, Reading }
+import ./samples {
+  Answer, counters, query_bytes, read_reply, reading, report_bytes, total, with_byte,
+}
 
 with scenarios
 
@@ -16,6 +20,70 @@ fn send(client: Str, bytes: [u8], limit: Duration = 100ms) -> List<u8> {
 }
 
 fn report(serial: Str, sent: Reading) { expect send(serial, report_bytes(serial, sent)).is_empty() }
+
+fn ask(serial: Str) -> Answer {
+  read_reply(serial, send("operator", query_bytes(serial), 10s))
+}
+
+test "a query gets a drive's totals, for each epoch and for its lifetime" {
+  with_server(() => {
+    for sent in [reading(1, 7, 10), reading(3, 8, 30), reading(2, 7, 20), reading(4, 1, 5)] {
+      report("a", sent)
+      report("a", sent)
+    }
+
+    report("b", reading(9, 9, 9))
+    epochs: List<Counters> = [counters(30), counters(5)]
+    expect ask("a") == Answer { id: 0, skip: 0, epoch_count: 2, lifetime: total(35), epochs }
+    expect ask("b").epochs == [counters(9)]
+  })
+}
+
+test "a drive that has never reported has no epochs, and asking doesn't add it" {
+  with_server(() => {
+    expect ask("a") == Answer { id: 0, skip: 0, epoch_count: 0, lifetime: total(0), epochs: [] }
+    expect stored_rows("drives").is_empty()
+  })
+}
+
+test "a malformed datagram changes nothing and gets no reply" {
+  with_server(() => {
+    report("a", reading(1, 7, 10))
+    before = stored_rows()
+    newer = report_bytes("a", reading(2, 7, 20))
+    malformed: List<List<u8>> = [
+      [0],
+      newer[..61],
+      newer + [0],
+      newer + List.filled(60_000, 0),
+      with_byte(newer, 0, 'x'),
+      with_byte(newer, 4, 2),
+      with_byte(newer, 5, 3),
+      with_byte(newer, 25, 'x'),
+      query_bytes("a", size: 81),
+      with_byte(query_bytes("a"), 1199, 1),
+      send("operator", query_bytes("a")),
+    ]
+    for bytes in malformed { expect send("stranger", bytes, 5s).is_empty() }
+
+    expect stored_rows() == before
+    expect ask("a").epochs == [counters(10)]
+  })
+}
+
+test "totals outlast a power failure, and old reports are still known to be old" {
+  with_server(() => {
+    report("a", reading(1, 7, 10))
+    report("a", reading(2, 1, 5))
+    before = ask("a")
+
+    power_loss()
+    start([])
+    report("a", reading(1, 7, 10))
+    report("a", reading(2, 1, 5))
+    expect ask("a") == before and before.lifetime == total(15)
+  })
+}
 
 test "each drive that reports gets one saved row" {
   with_server(() => {

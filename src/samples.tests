@@ -1,10 +1,15 @@
 // Readings and datagrams for the tests. The bytes are written out here apart from wire.stet, so
 // that a slip there can't hide itself.
-import ./drives { Counters, Reading }
+import cursor
+import ./drives { Counters, Lifetime, Reading }
 
 // Three different counters that all grow with `wear`.
 pub fn counters(wear: u64) -> Counters {
   Counters { bytes_written: wear * 1000, erase_cycles: wear * 10, reallocated_blocks: wear }
+}
+
+pub fn total(wear: i128) -> Lifetime {
+  Lifetime { bytes_written: wear * 1000, erase_cycles: wear * 10, reallocated_blocks: wear }
 }
 
 pub fn reading(sequence: u64, power_ons: u32, wear: u64) -> Reading {
@@ -25,6 +30,47 @@ pub fn report_bytes(serial: Str, sent: Reading) -> List<u8> {
   bytes.put_be64(sent.counters.erase_cycles)
   bytes.put_be64(sent.counters.reallocated_blocks)
   bytes
+}
+
+pub fn query_bytes(serial: Str, id: u32 = 0, skip: u16 = 0, size: Size = 1200) -> List<u8> {
+  var bytes = header(2, serial)
+  bytes.put_be32(id)
+  bytes.put_be16(skip)
+  bytes.grow_to(size, 0)
+  bytes
+}
+
+pub data Answer { id: u32, skip: u16, epoch_count: u16, lifetime: Lifetime, epochs: List<Counters> }
+
+pub fn read_reply(serial: Str, bytes: [u8]) -> Answer {
+  var fields = cursor.new(bytes)
+  expect fields.bytes(26) == header(3, serial)
+  var answer = Answer {
+    id: fields.be32(),
+    skip: fields.be16(),
+    epoch_count: fields.be16(),
+    lifetime: Lifetime {
+      bytes_written: read_be128(edit fields),
+      erase_cycles: read_be128(edit fields),
+      reallocated_blocks: read_be128(edit fields),
+    },
+    epochs: [],
+  }
+
+  while not fields.is_at_end() {
+    answer.epochs.push(Counters {
+      bytes_written: fields.be64(),
+      erase_cycles: fields.be64(),
+      reallocated_blocks: fields.be64(),
+    })
+  }
+
+  answer
+}
+
+fn read_be128(edit fields: cursor.Cursor) -> i128 {
+  high = i128(fields.be64())
+  (high << 64) + fields.be64()
 }
 
 pub fn with_byte(take bytes: List<u8>, at: Int, byte: u8) -> List<u8> {

@@ -1,7 +1,7 @@
 // The saved table of drives.
 import server/saved_state
 import server/store
-import ./drives { Drive, Outcome, Report, Serial }
+import ./drives { Counters, Drive, Outcome, Report, Serial }
 
 pub type State { drives: store.Table<Serial, Drive> = store.Table() }
 
@@ -11,6 +11,12 @@ pub const database = saved_state.Database<State>.new()
 
 pub State is saved_state.Stored {
   fn rules(_before: State, _after: State, edit _tx: saved_state.Tx) {}
+}
+
+// Returns an empty list for a drive that has never reported.
+pub fn State.epochs(self, serial: Serial) -> List<Counters> {
+  drive = @drives.get(serial) else return []
+  drive.epochs()
 }
 
 pub fn State.merge(edit self, report: Report) -> Outcome {

@@ -1,24 +1,49 @@
-// The datagrams, as bytes.
+// The datagrams, as bytes. README.md has their layouts.
 import ./drives { Counters, Reading, Report, Serial, max_serial_size }
 
 const magic = "WEAR"
 const version = 1
 const report_kind = 1
+const query_kind = 2
+const reply_kind = 3
 
 const header_size = 6 + max_serial_size
 const report_size = header_size + 36
+const bare_reply_size = header_size + 56  // A reply that lists no epochs.
+const epoch_size = 24
 
-pub type Request = report(Report)
+pub data Query {
+  serial: Serial,
+  id: u32,     // The reply repeats it, so that the asker can tell a late reply from a fresh one.
+  skip: u16,   // How many of the oldest epochs to leave out.
+  size: Size,  // A sender's address can be forged, so the reply mustn't be any larger than this.
+} where size >= bare_reply_size
 
-pub type Malformed = wrong_size | wrong_magic | unknown_version | unknown_kind | bad_serial
+pub type Request = report(Report) | query(Query)
+
+pub type Malformed =
+  | wrong_size
+  | wrong_magic
+  | unknown_version
+  | unknown_kind
+  | bad_serial
+  | bad_padding
 
 pub fn parse(bytes: [u8]) -> Request fails Malformed {
   if bytes.size < header_size { fail :wrong_size }
   if not bytes.starts_with(magic) { fail :wrong_magic }
   if bytes[4] != version { fail :unknown_version }
   serial = parse_serial(bytes[6..header_size]) else fail :bad_serial
-  if bytes[5] != report_kind { fail :unknown_kind }
-  :report(Report { serial, reading: parse_reading(bytes) else fail :wrong_size })
+  if bytes[5] == report_kind {
+    :report(Report { serial, reading: parse_reading(bytes) else fail :wrong_size })
+  } else if bytes[5] == query_kind {
+    query = parse_query(serial, bytes) else fail :wrong_size
+    if bytes[32..].any(byte => byte != 0) { fail :bad_padding }
+    :query(query)
+  } else {
+    // That includes a reply, so two collectors can't be made to answer each other forever.
+    fail :unknown_kind
+  }
 }
 
 // Only zeros may follow the serial, so that each serial has one spelling.
@@ -39,4 +64,39 @@ fn parse_reading(bytes: [u8]) -> Reading? {
       reallocated_blocks: try bytes.be64(54),
     },
   }
+}
+
+fn parse_query(serial: Serial, bytes: [u8]) -> Query? {
+  if bytes.size < bare_reply_size { return none }
+  Query { serial, id: try bytes.be32(26), skip: try bytes.be16(30), size: bytes.size }
+}
+
+// `epochs` is all of the drive's, oldest first, and is empty if it has never reported.
+pub fn reply(query: Query, epochs: [Counters]) -> List<u8> {
+  require epochs.size <= drives.max_epochs
+
+  var bytes = concat([magic, [version, reply_kind], query.serial])
+  bytes.grow_to(header_size, 0)
+  bytes.put_be32(query.id)
+  bytes.put_be16(query.skip)
+  bytes.put_be16(u16(epochs.size))
+
+  lifetime = drives.lifetime(epochs)
+  put_be128(edit bytes, lifetime.bytes_written)
+  put_be128(edit bytes, lifetime.erase_cycles)
+  put_be128(edit bytes, lifetime.reallocated_blocks)
+
+  room = (query.size - bare_reply_size) / epoch_size
+  for at in Int(query.skip)..min(epochs.size, query.skip + room) {
+    bytes.put_be64(epochs[at].bytes_written)
+    bytes.put_be64(epochs[at].erase_cycles)
+    bytes.put_be64(epochs[at].reallocated_blocks)
+  }
+
+  bytes
+}
+
+fn put_be128(edit bytes: List<u8>, total: i128) {
+  bytes.put_be64(u64(total >> 64))
+  bytes.put_be64(u64.wrap(total))
 }
