@@ -1,9 +1,20 @@
 // The saved table of drives.
+import arrays
+import siphash
 import server/saved_state
 import server/store
 import ./drives { Counters, Drive, Outcome, Report, Serial }
 
-pub type State { drives: store.Table<Serial, Drive> = store.Table() }
+type Secret = [u8; 16]
+
+// A serial's keyed hash decides where its drive goes, so a sender can't choose the spot. The serial
+// comes after it, to keep two drives apart even if their hashes are equal.
+type Place = (u64, Serial)
+
+pub type State {
+  secret: Secret? = none,  // It's drawn for the first drive, and saved along with it.
+  drives: store.Table<Place, Drive> = store.Table(),
+}
 
 pub State is store.Tables
 
@@ -13,19 +24,32 @@ pub State is saved_state.Stored {
   fn rules(_before: State, _after: State, edit _tx: saved_state.Tx) {}
 }
 
+fn place_of(secret: Secret, serial: Serial) -> Place {
+  (siphash.siphash(secret, serial.bytes), serial)
+}
+
+fn new_secret() -> Secret {
+  drawn = Random.bytes(16)
+  arrays.filled_by(i => drawn[i])
+}
+
 // Returns an empty list for a drive that has never reported.
 pub fn State.epochs(self, serial: Serial) -> List<Counters> {
-  drive = @drives.get(serial) else return []
+  secret = @secret else return []
+  drive = @drives.get(place_of(secret, serial)) else return []
   drive.epochs()
 }
 
 pub fn State.merge(edit self, report: Report) -> Outcome {
-  var drive = @drives.get(report.serial) else {
-    @drives.insert(report.serial, Drive(report.reading))
+  secret = @secret else new_secret()
+  place = place_of(secret, report.serial)
+  var drive = @drives.get(place) else {
+    @secret = secret
+    @drives.insert(place, Drive(report.reading))
     return :first_seen
   }
 
   outcome = drive.merge(report.reading)
-  if outcome is :updated | :opened_epoch(_) { @drives.put(report.serial, drive) }
+  if outcome is :updated | :opened_epoch(_) { @drives.put(place, drive) }
   outcome
 }
