@@ -10,7 +10,7 @@ import ./wire
 const max_datagram_size = 65_535
 
 // Runs until it's canceled or the socket fails.
-pub fn serve(socket: net.Socket) {
+pub fn serve(socket: net.Socket, max_drives: Size) {
   var bytes = List<u8>()
   bytes.reserve(max_datagram_size + 1)
   loop {
@@ -19,7 +19,7 @@ pub fn serve(socket: net.Socket) {
       :ok(_, sender) => {
         request = wire.parse(bytes) catch _ { continue }
         match request {
-          :report(report) => save(report)
+          :report(report) => save(report, max_drives)
           :query(query) => answer(socket, sender, query)
         }
       }
@@ -29,8 +29,8 @@ pub fn serve(socket: net.Socket) {
   }
 }
 
-fn save(report: Report) {
-  _ = database.change(rules.no_caller(), (state, _) => state.merge(report)) catch e {
+fn save(report: Report, max_drives: Size) {
+  _ = database.change(rules.no_caller(), (state, _) => state.merge(report, max_drives)) catch e {
     logging.error("couldn't save a report", [("error", "{e}")])
   }
 }

@@ -28,7 +28,13 @@ pub type Drive {
 
 pub Drive is store.Row
 
-pub type Outcome = first_seen | updated | stale | opened_epoch(Int) | too_many_epochs
+pub type Outcome =
+  | first_seen
+  | updated
+  | stale
+  | opened_epoch(Int)
+  | too_many_epochs
+  | too_many_drives
 
 pub fn Drive.new(first: Reading) -> Drive { Drive { newest: first, open_epoch: first.counters } }
 

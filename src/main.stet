@@ -1,4 +1,4 @@
-// wear-collector --listen HOST:PORT [--data DIR]
+// wear-collector --listen HOST:PORT [--data DIR] [--max-drives N]
 //
 // A UDP server that collects the wear counters of storage drives. README.md has the datagrams.
 import cli
@@ -11,8 +11,9 @@ import ./collector
 import ./state { database }
 
 data Options is cli.Cli {
-  listen: net.Address,  // where to receive datagrams
-  data: cli.File?,      // the folder that holds the table of drives (data by default)
+  listen: net.Address,         // where to receive datagrams
+  data: cli.File?,             // the folder that holds the table of drives (data by default)
+  max_drives: Size = 100_000,  // how many drives the table may hold
 }
 
 type SocketFailed {}
@@ -21,14 +22,14 @@ SocketFailed is Shown {
   fn text(self) -> LogLine { "the socket failed" }
 }
 
-fn serve_until_stopped(address: net.Address) {
+fn serve_until_stopped(address: net.Address, max_drives: Size) {
   _serving = serving.begin()
   socket = net.listen_udp(address.host, address.port)
   port = LocalPort.of_socket(socket) else fail SocketFailed {}
   Console.line("listening on {address.line_with_port(port)}")
   tasks.cancel_when(
     () => {
-      collector.serve(socket)
+      collector.serve(socket, max_drives)
       if not tasks.is_canceled() { fail SocketFailed {} }
     },
     () => { _ = Signal.wait_for_term() },
@@ -42,6 +43,6 @@ fn main() {
   options = cli.read<Options>("wear-collector")
   data: Path = options.data?.path() else "data"
   with saved_state.Store = database.open_in(data) {
-    database.upkeep().run(() => serve_until_stopped(options.listen))
+    database.upkeep().run(() => serve_until_stopped(options.listen, options.max_drives))
   }
 }

@@ -85,6 +85,17 @@ test "totals outlast a power failure, and old reports are still known to be old"
   })
 }
 
+test "a full table turns new drives away, and goes on following those that it has" {
+  scenarios.run(main, settings: ["--listen", "127.0.0.1:8090", "--max-drives", "2"], () => {
+    for serial in ["a", "b", "c"] { report(serial, reading(1, 7, 10)) }
+    report("a", reading(2, 7, 20))
+    report("b", reading(2, 1, 5))
+    expect ask("a").epochs == [counters(20)]
+    expect ask("b").epochs == [counters(10), counters(5)]
+    expect ask("c").epoch_count == 0
+  })
+}
+
 test "each drive that reports gets one saved row" {
   with_server(() => {
     report("a", reading(1, 1, 10))

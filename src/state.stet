@@ -40,10 +40,12 @@ pub fn State.epochs(self, serial: Serial) -> List<Counters> {
   drive.epochs()
 }
 
-pub fn State.merge(edit self, report: Report) -> Outcome {
+// A full table turns new drives away, since evicting one would lower its totals.
+pub fn State.merge(edit self, report: Report, max_drives: Size) -> Outcome {
   secret = @secret else new_secret()
   place = place_of(secret, report.serial)
   var drive = @drives.get(place) else {
+    if @drives.size() >= max_drives { return :too_many_drives }
     @secret = secret
     @drives.insert(place, Drive(report.reading))
     return :first_seen

@@ -3,7 +3,8 @@ import ./samples { counters, reading }
 fn with_drives(serials: [Serial]) -> State {
   var state = State {}
   for at, serial in serials {
-    expect state.merge(Report { serial, reading: reading(1, 1, u64(at)) }) is :first_seen
+    report = Report { serial, reading: reading(1, 1, u64(at)) }
+    expect state.merge(report, max_drives: serials.size) is :first_seen
   }
 
   state
