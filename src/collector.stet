@@ -1,37 +1,81 @@
 // Receives datagrams, saves the reports and answers the queries.
+//
+// One task reads the socket, so that a burst isn't lost while the disk is busy. Another handles
+// what has queued up meanwhile, with one write for all of it. There's only one of those, because
+// overlapping writes could be saved out of order, and close an epoch before its last report.
 import logging
 import net
+import queue
+import tasks
 import server/rules
 import ./drives { Report }
 import ./state { database }
 import ./wire
 
-// The most that UDP can carry.
-const max_datagram_size = 65_535
+const max_datagram_size = 65_535  // UDP can't carry more.
+const max_backlog = 100_000
+const max_batch_size = 4_096
 
-// Runs until it's canceled or the socket fails.
-pub fn serve(socket: net.Socket, max_drives: Size) {
+data Arrival { sender: net.Peer, request: wire.Request }
+
+type Inbox = concurrent fn(take queue.Request<Arrival>) -> queue.Response<Arrival>
+
+// Runs until SIGTERM arrives or the socket fails, and then handles what it has already received.
+// Returns false if the socket failed.
+pub fn serve(socket: net.Socket, max_drives: Size) -> Bool {
+  (was_told_to_stop, _) = queue.Queue<Arrival>.new(max_backlog).with_handle(
+    inbox => tasks.all(
+      () => receive_until_stopped(socket, inbox),
+      () => {
+        while queue.pop_many(inbox, max_batch_size) is :ok(batch) {
+          handle_batch(socket, batch, max_drives)
+        }
+      },
+    )
+  )
+  was_told_to_stop
+}
+
+fn receive_until_stopped(socket: net.Socket, inbox: Inbox) -> Bool {
+  was_told_to_stop =
+    tasks.cancel_when(() => receive(socket, inbox), () => { _ = Signal.wait_for_term() })
+  queue.close(inbox)
+  was_told_to_stop
+}
+
+// Returns true if it was canceled, and false if the socket failed.
+fn receive(socket: net.Socket, inbox: Inbox) -> Bool {
   var bytes = List<u8>()
-  bytes.reserve(max_datagram_size + 1)
+  bytes.reserve(max_datagram_size + 1)  // Receiving is faster with room to spare.
   loop {
     bytes.clear()
     match Udp.receive(socket, edit bytes, max_datagram_size) {
       :ok(_, sender) => {
         request = wire.parse(bytes) catch _ { continue }
-        match request {
-          :report(report) => save(report, max_drives)
-          :query(query) => answer(socket, sender, query)
-        }
+        if not queue.put(inbox, Arrival { sender, request }) { return true }
       }
       :refused | :timed_out => {}
-      :closed | :canceled | :malformed => return
+      :closed | :canceled | :malformed => return tasks.is_canceled()
     }
   }
 }
 
-fn save(report: Report, max_drives: Size) {
-  _ = database.change(rules.no_caller(), (state, _) => state.merge(report, max_drives)) catch e {
-    logging.error("couldn't save a report", [("error", "{e}")])
+// The reports go first, so that a query sees every report that arrived before it.
+fn handle_batch(socket: net.Socket, batch: [Arrival], max_drives: Size) {
+  reports = batch.filter_map(arrival => if arrival.request is :report(it) { it } else { none })
+  if not reports.is_empty() { save(reports, max_drives) }
+
+  for arrival in batch {
+    if arrival.request is :query(query) { answer(socket, arrival.sender, query) }
+  }
+}
+
+fn save(reports: [Report], max_drives: Size) {
+  _ = database.change(
+    rules.no_caller(),
+    (state, _) => state.merge_all(reports, max_drives),
+  ) catch e {
+    logging.error("couldn't save reports", [("error", "{e}")])
   }
 }
 

@@ -5,7 +5,6 @@ import cli
 import net
 import serving
 import system
-import tasks
 import server/saved_state
 import ./collector
 import ./state { database }
@@ -27,13 +26,7 @@ fn serve_until_stopped(address: net.Address, max_drives: Size) {
   socket = net.listen_udp(address.host, address.port)
   port = LocalPort.of_socket(socket) else fail SocketFailed {}
   Console.line("listening on {address.line_with_port(port)}")
-  tasks.cancel_when(
-    () => {
-      collector.serve(socket, max_drives)
-      if not tasks.is_canceled() { fail SocketFailed {} }
-    },
-    () => { _ = Signal.wait_for_term() },
-  )
+  if not collector.serve(socket, max_drives) { fail SocketFailed {} }
 }
 
 // The exit code is 2 for a bad option, 3 if the data is in use, 4 if it's damaged, and 1 for any

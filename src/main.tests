@@ -1,6 +1,8 @@
 // These tests run the real main on a simulated network, disk and clock.
+import tasks
 import server/scenarios {
-  checkpoint, power_loss, send_sigterm, start, stored_rows, udp_connect_to, write_bytes,
+  checkpoint, power_loss, send_sigterm, set_disk_fault, start, stored_rows, udp_connect_to,
+  write_bytes,
 }
 import ./drives { Counters, Reading }
 import ./samples {
@@ -110,5 +112,55 @@ test "SIGTERM stops the server cleanly" {
     since = checkpoint()
     send_sigterm()
     expect since.exit_codes() == [0]
+  })
+}
+
+test "reports that queue up behind a slow disk are merged in order, before a later query" {
+  with_server(() => {
+    set_disk_fault(:slow(2s))
+    for sent in [reading(1, 7, 10), reading(2, 7, 20), reading(3, 7, 30), reading(4, 1, 5)] {
+      report("a", sent)
+    }
+
+    expect ask("a").epochs == [counters(30), counters(5)]
+  })
+}
+
+test "a shutdown saves the reports that were waiting for the disk" {
+  with_server(() => {
+    set_disk_fault(:slow(1s))
+    for serial in ["a", "b", "c"] { report(serial, reading(1, 7, 10)) }
+    send_sigterm()
+
+    set_disk_fault(:ok)
+    start([])
+    for serial in ["a", "b", "c"] { expect ask(serial).lifetime == total(10) }
+  })
+}
+
+test "while the disk is full, queries are answered from what was saved" {
+  with_server(() => {
+    report("a", reading(1, 7, 10))
+    set_disk_fault(:full)
+    report("a", reading(2, 7, 20))
+    expect ask("a").lifetime == total(10)
+
+    set_disk_fault(:ok)
+    report("a", reading(2, 7, 20))
+    expect ask("a").lifetime == total(20)
+  })
+}
+
+test "drives that report and ask at the same time each get their own totals" {
+  with_server(() => {
+    simulate(only: [], () => {
+      _ = tasks.map_index(4, i => {
+        serial = "SN-{i}"
+        report(serial, reading(1, 7, u64(10 * i)))
+        report(serial, reading(2, 1, u64(i)))
+        answer = read_reply(serial, send(serial, query_bytes(serial, id: u32(i)), 10s))
+        expect answer.id == u32(i) and answer.epochs == [counters(u64(10 * i)), counters(u64(i))]
+      })
+    })
   })
 }

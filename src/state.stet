@@ -41,7 +41,7 @@ pub fn State.epochs(self, serial: Serial) -> List<Counters> {
 }
 
 // A full table turns new drives away, since evicting one would lower its totals.
-pub fn State.merge(edit self, report: Report, max_drives: Size) -> Outcome {
+fn State.merge(edit self, report: Report, max_drives: Size) -> Outcome {
   secret = @secret else new_secret()
   place = place_of(secret, report.serial)
   var drive = @drives.get(place) else {
@@ -54,4 +54,12 @@ pub fn State.merge(edit self, report: Report, max_drives: Size) -> Outcome {
   outcome = drive.merge(report.reading)
   if outcome is :updated | :opened_epoch(_) { @drives.put(place, drive) }
   outcome
+}
+
+// Merges the reports in order, and returns an outcome for each.
+pub fn State.merge_all(edit self, reports: [Report], max_drives: Size) -> List<Outcome> {
+  var outcomes = List<Outcome>()
+  for report in reports { outcomes.push(@merge(report, max_drives)) }
+
+  outcomes
 }
