@@ -8,8 +8,9 @@ import net
 import queue
 import tasks
 import server/rules
-import ./drives { Report }
+import ./drives { Outcome, Report }
 import ./state { database }
+import ./warnings { Warnings }
 import ./wire
 
 const max_datagram_size = 65_535  // UDP can't carry more.
@@ -27,8 +28,9 @@ pub fn serve(socket: net.Socket, max_drives: Size) -> Bool {
     inbox => tasks.all(
       () => receive_until_stopped(socket, inbox),
       () => {
+        var refusals = Warnings()
         while queue.pop_many(inbox, max_batch_size) is :ok(batch) {
-          handle_batch(socket, batch, max_drives)
+          handle_batch(socket, batch, max_drives, edit refusals)
         }
       },
     )
@@ -45,13 +47,17 @@ fn receive_until_stopped(socket: net.Socket, inbox: Inbox) -> Bool {
 
 // Returns true if it was canceled, and false if the socket failed.
 fn receive(socket: net.Socket, inbox: Inbox) -> Bool {
-  var bytes = List<u8>()
+  var bytes = List<u8>(), rejections = Warnings()
   bytes.reserve(max_datagram_size + 1)  // Receiving is faster with room to spare.
   loop {
     bytes.clear()
     match Udp.receive(socket, edit bytes, max_datagram_size) {
       :ok(_, sender) => {
-        request = wire.parse(bytes) catch _ { continue }
+        request = wire.parse(bytes) catch reason {
+          rejections.log("rejected a datagram", [("reason", "{reason.name}"), from_field(sender)])
+          continue
+        }
+
         if not queue.put(inbox, Arrival { sender, request }) { return true }
       }
       :refused | :timed_out => {}
@@ -61,22 +67,53 @@ fn receive(socket: net.Socket, inbox: Inbox) -> Bool {
 }
 
 // The reports go first, so that a query sees every report that arrived before it.
-fn handle_batch(socket: net.Socket, batch: [Arrival], max_drives: Size) {
-  reports = batch.filter_map(arrival => if arrival.request is :report(it) { it } else { none })
-  if not reports.is_empty() { save(reports, max_drives) }
+fn handle_batch(socket: net.Socket, batch: [Arrival], max_drives: Size, edit refusals: Warnings) {
+  var reports = List<Report>(), senders = List<net.Peer>()
+  for arrival in batch {
+    :report(report) = arrival.request else continue
+    reports.push(report)
+    senders.push(arrival.sender)
+  }
+
+  if not reports.is_empty() { save(reports, senders, max_drives, edit refusals) }
 
   for arrival in batch {
     if arrival.request is :query(query) { answer(socket, arrival.sender, query) }
   }
 }
 
-fn save(reports: [Report], max_drives: Size) {
-  _ = database.change(
+// Reports that can't be saved are as good as lost on the way, and the next ones make up for them.
+fn save(reports: [Report], senders: [net.Peer], max_drives: Size, edit refusals: Warnings) {
+  outcomes = database.change(
     rules.no_caller(),
     (state, _) => state.merge_all(reports, max_drives),
   ) catch e {
-    logging.error("couldn't save reports", [("error", "{e}")])
+    return refusals.log("couldn't save reports", [("count", "{reports.size}"), ("error", "{e}")])
   }
+
+  for at, outcome in outcomes {
+    log_outcome(outcome, reports[at], senders[at], edit refusals)
+  }
+}
+
+fn log_outcome(outcome: Outcome, report: Report, sender: net.Peer, edit refusals: Warnings) {
+  match outcome {
+    :first_seen | :updated | :stale => {}
+    :opened_epoch(number) => logging.info("opened an epoch", [
+      ("serial", "{report.serial}"),
+      ("epoch", "{number}"),
+      from_field(sender),
+    ])
+    :refused(reason) => refusals.log("rejected a report", [
+      ("reason", "{reason.name}"),
+      ("serial", "{report.serial}"),
+      from_field(sender),
+    ])
+  }
+}
+
+fn from_field(sender: net.Peer) -> (LogLine, LogLine) {
+  ("from", if sender.endpoint() is some(endpoint) { "{endpoint}" } else { "a Unix socket" })
 }
 
 // A reply shows only what's on disk, so a crash can't take back a total that someone has seen.

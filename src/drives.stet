@@ -28,13 +28,9 @@ pub type Drive {
 
 pub Drive is store.Row
 
-pub type Outcome =
-  | first_seen
-  | updated
-  | stale
-  | opened_epoch(Int)
-  | too_many_epochs
-  | too_many_drives
+pub type Refusal = too_many_epochs | too_many_drives
+
+pub type Outcome = first_seen | updated | stale | opened_epoch(Int) | refused(Refusal)
 
 pub fn Drive.new(first: Reading) -> Drive { Drive { newest: first, open_epoch: first.counters } }
 
@@ -59,7 +55,7 @@ pub fn Drive.merge(edit self, reading: Reading) -> Outcome {
     return :updated
   }
 
-  if @closed_epochs.size + 1 == max_epochs { return :too_many_epochs }
+  if @closed_epochs.size + 1 == max_epochs { return :refused(:too_many_epochs) }
   @closed_epochs.push(@open_epoch)
   @open_epoch = reading.counters
   @newest = reading

@@ -62,6 +62,6 @@ test "the largest counters add up exactly in the most epochs, and one more rebui
 
   expect lifetime(drive.epochs()).bytes_written == i128(most) * 100
   before = copy drive
-  expect drive.merge(reading(101, 1, 0)) is :too_many_epochs
+  expect drive.merge(reading(101, 1, 0)) is :refused(:too_many_epochs)
   expect drive == before
 }

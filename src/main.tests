@@ -1,7 +1,7 @@
 // These tests run the real main on a simulated network, disk and clock.
 import tasks
 import server/scenarios {
-  checkpoint, power_loss, send_sigterm, set_disk_fault, start, stored_rows, udp_connect_to,
+  checkpoint, power_loss, send_sigterm, set_disk_fault, start, stored_rows, udp_connect_to, wait,
   write_bytes,
 }
 import ./drives { Counters, Reading }
@@ -89,7 +89,10 @@ test "totals outlast a power failure, and old reports are still known to be old"
 
 test "a full table turns new drives away, and goes on following those that it has" {
   scenarios.run(main, settings: ["--listen", "127.0.0.1:8090", "--max-drives", "2"], () => {
+    since = checkpoint()
     for serial in ["a", "b", "c"] { report(serial, reading(1, 7, 10)) }
+    expect since.was_logged(`rejected a report reason="too_many_drives" serial="c"`)
+
     report("a", reading(2, 7, 20))
     report("b", reading(2, 1, 5))
     expect ask("a").epochs == [counters(20)]
@@ -142,8 +145,10 @@ test "while the disk is full, queries are answered from what was saved" {
   with_server(() => {
     report("a", reading(1, 7, 10))
     set_disk_fault(:full)
+    since = checkpoint()
     report("a", reading(2, 7, 20))
     expect ask("a").lifetime == total(10)
+    expect since.was_logged("couldn't save reports")
 
     set_disk_fault(:ok)
     report("a", reading(2, 7, 20))
@@ -162,5 +167,42 @@ test "drives that report and ask at the same time each get their own totals" {
         expect answer.id == u32(i) and answer.epochs == [counters(u64(10 * i)), counters(u64(i))]
       })
     })
+  })
+}
+
+test "a new epoch is logged once, and ordinary reports aren't logged" {
+  with_server(() => {
+    report("b", reading(1, 1, 1))  // The store logs a line of its own at its first write.
+    since = checkpoint()
+    for sent in [reading(1, 7, 10), reading(2, 7, 20), reading(3, 1, 5)] {
+      report("a", sent)
+      report("a", sent)
+    }
+
+    expect since.log_lines().size == 1
+    expect since.was_logged(`opened an epoch serial="a" epoch=2 from="127.0.0.1:`)
+  })
+}
+
+test "a rebuild past the last epoch is logged, and the totals stay" {
+  with_server(() => {
+    since = checkpoint()
+    for number in 1..=101 { report("a", reading(u64(number), u32(200 - number), 1)) }
+
+    expect since.was_logged(`rejected a report reason="too_many_epochs" serial="a"`)
+    expect ask("a").lifetime == total(100)
+  })
+}
+
+test "malformed datagrams are logged with the reason, but a flood of them is only counted" {
+  with_server(() => {
+    since = checkpoint()
+    _ = tasks.map_index(150, i => send("stranger-{i}", "?"))
+    expect since.log_lines().count(line => line.contains("rejected a datagram")) == 100
+    expect since.was_logged(`rejected a datagram reason="wrong_size" from="127.0.0.1:`)
+
+    wait(1s)
+    _ = send("stranger", "?")
+    expect since.was_logged("left_out=50")
   })
 }

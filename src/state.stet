@@ -45,7 +45,7 @@ fn State.merge(edit self, report: Report, max_drives: Size) -> Outcome {
   secret = @secret else new_secret()
   place = place_of(secret, report.serial)
   var drive = @drives.get(place) else {
-    if @drives.size() >= max_drives { return :too_many_drives }
+    if @drives.size() >= max_drives { return :refused(:too_many_drives) }
     @secret = secret
     @drives.insert(place, Drive(report.reading))
     return :first_seen
