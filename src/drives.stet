@@ -26,7 +26,7 @@ pub type Drive {
   pub readonly open_epoch: Counters,
 } where closed_epochs.size < max_epochs
 
-pub Drive is store.Row
+pub Drive is store.Row, Equal
 
 pub type Refusal = too_many_epochs | too_many_drives
 
@@ -42,6 +42,21 @@ pub fn lifetime(epochs: [Counters]) -> Lifetime {
     erase_cycles: epochs.sum(epoch => i128(epoch.erase_cycles)),
     reallocated_blocks: epochs.sum(epoch => i128(epoch.reallocated_blocks)),
   }
+}
+
+// Whether none of this drive's lifetime totals is below what it was.
+pub fn Drive.has_worn_from(self, earlier: Drive) -> Bool {
+  now = lifetime(@epochs())
+  then = lifetime(earlier.epochs())
+  now.bytes_written >= then.bytes_written
+    and now.erase_cycles >= then.erase_cycles
+    and now.reallocated_blocks >= then.reallocated_blocks
+}
+
+// Whether every epoch that was closed is still there, as it was.
+pub fn Drive.keeps_closed_epochs_of(self, earlier: Drive) -> Bool {
+  count = earlier.closed_epochs.size
+  count <= @closed_epochs.size and @closed_epochs[..count] == earlier.closed_epochs
 }
 
 pub fn Drive.merge(edit self, reading: Reading) -> Outcome {

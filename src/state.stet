@@ -21,7 +21,26 @@ pub State is store.Tables
 pub const database = saved_state.Database<State>.new()
 
 pub State is saved_state.Stored {
-  fn rules(_before: State, _after: State, edit _tx: saved_state.Tx) {}
+  // This runs after every change, and nothing is saved if a rule is broken.
+  fn rules(before: State, after: State, edit tx: saved_state.Tx) {
+    totals_hold = after.drives.all_changes(before.drives, (_, was, now) => {
+      earlier = was else return true
+      now is some(drive) and drive.has_worn_from(earlier)
+    })
+
+    tx.guard_rule("lifetime totals never go down", totals_hold)
+
+    epochs_hold = after.drives.all_changes(before.drives, (_, was, now) => {
+      earlier = was else return true
+      now is some(drive) and drive.keeps_closed_epochs_of(earlier)
+    })
+
+    tx.guard_rule("a closed epoch never changes", epochs_hold)
+
+    // With another secret, no saved drive could be found again.
+    secret_holds = before.secret is none or after.secret == before.secret
+    tx.guard_rule("the secret never changes", secret_holds)
+  }
 }
 
 fn place_of(secret: Secret, serial: Serial) -> Place {

@@ -35,3 +35,48 @@ test "serials that are nearly the same are different drives" {
   for at, serial in serials { expect state.epochs(serial) == [counters(u64(at))] }
   expect state.epochs("b").is_empty()
 }
+
+fn drive_from(readings: [drives.Reading]) -> Drive {
+  var drive = Drive(readings[0])
+  for later in readings[1..] { _ = drive.merge(later) }
+
+  drive
+}
+
+// Whether the rules allow this edit to a drive whose epochs have a wear of 10 and of 5.
+fn is_allowed(make_edit: fn(edit State, Place)) -> Bool {
+  var before = State {}, tx = saved_state.fake_tx("", Moment.epoch())
+  for sent in [reading(1, 7, 10), reading(2, 1, 5)] {
+    _ = before.merge(Report { serial: "a", reading: sent }, max_drives: 1)
+  }
+
+  var after = copy before
+  make_edit(edit after, before.drives.all().keys()[0])
+  saved_state.run_rules(before, after, edit tx)
+  tx.broken_rule is none
+}
+
+fn may_become(closed: drives.Counters, open: drives.Counters) -> Bool {
+  drive = drive_from([
+    drives.Reading { sequence: 1, power_ons: 7, counters: closed },
+    drives.Reading { sequence: 2, power_ons: 1, counters: open },
+  ])
+  is_allowed((state, place) => state.drives.put(place, drive))
+}
+
+test "the store refuses to lower any one total, or to drop a drive" {
+  expect may_become(counters(10), counters(6))
+  expect not may_become(counters(10), Counters { ..counters(6), bytes_written: 4_999 })
+  expect not may_become(counters(10), Counters { ..counters(6), erase_cycles: 49 })
+  expect not may_become(counters(10), Counters { ..counters(6), reallocated_blocks: 4 })
+  expect not is_allowed((state, place) => state.drives.remove(place))
+}
+
+test "the store refuses to raise or to reopen a closed epoch" {
+  expect not may_become(counters(11), counters(5))
+  expect not is_allowed((state, place) => state.drives.put(place, Drive(reading(3, 1, 99))))
+}
+
+test "the store refuses another secret" {
+  expect not is_allowed((state, _) => { state.secret = new_secret() })
+}
