@@ -1,3 +1,4 @@
+import ./fleet { Member, Step, is_at_most, play, serial_of }
 import ./samples { counters, reading }
 
 fn with_drives(serials: [Serial]) -> State {
@@ -79,4 +80,56 @@ test "the store refuses to raise or to reopen a closed epoch" {
 
 test "the store refuses another secret" {
   expect not is_allowed((state, _) => { state.secret = new_secret() })
+}
+
+fn after_deliveries(run: fleet.Run) -> State {
+  var state = State {}
+  _ = state.merge_all(run.deliveries.map(delivery => delivery.report), max_drives: 2)
+  state
+}
+
+type Steps = List<Step> where it.size <= 60  // That's too few to reach the limit on epochs.
+
+test "if each report first arrives on time, the epochs are the drive's true ones" (steps: Steps) {
+  run = play(steps.map(step => {
+    Step { ..step, fate: if step.fate is :twice(_, delay) { :twice(0, delay) } else { :once(0) } }
+  }))
+
+  state = after_deliveries(run)
+
+  // A drive that's rebuilt before it has done anything leaves no trace.
+  for member in Member.all {
+    expect state.epochs(serial_of(member)).filter(epoch => epoch != counters(0))
+      == run.drives[Int(member)].epochs().filter(epoch => epoch != counters(0))
+  }
+}
+
+test "without a rebuild, the order of arrival makes no difference" (steps: Steps) {
+  run = play(steps.filter(step => step.event is not :rebuild))
+  state = after_deliveries(run)
+  for member in Member.all {
+    serial = serial_of(member)
+    reports = run.deliveries.map(it => it.report).filter(it => it.serial == serial)
+    newest = reports.max_by(it => it.reading.sequence) else continue
+    expect state.epochs(serial) == [newest.reading.counters]
+  }
+}
+
+test "whatever the network does, no wear is counted twice and no epoch is invented" (steps: Steps) {
+  run = play(steps)
+  state = after_deliveries(run)
+  for member in Member.all {
+    epochs = state.epochs(serial_of(member))
+    expect epochs.size <= run.drives[Int(member)].epochs().size
+    expect is_at_most(drives.lifetime(epochs), run.drives[Int(member)].lifetime())
+  }
+}
+
+test "replaying every report leaves the table exactly as it was" (steps: Steps) {
+  run = play(steps)
+  before = after_deliveries(run)
+  var state = copy before
+  outcomes = state.merge_all(run.deliveries.reversed().map(it => it.report), max_drives: 2)
+  expect outcomes.all(outcome => outcome is :stale)
+  expect state.drives.all().to_list() == before.drives.all().to_list()
 }
