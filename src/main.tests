@@ -206,3 +206,34 @@ test "malformed datagrams are logged with the reason, but a flood of them is onl
     expect since.was_logged("left_out=50")
   })
 }
+
+// Returns none if no reply came.
+fn try_ask(serial: Str) -> Answer? {
+  bytes = send("watcher", query_bytes(serial), 2s)
+  if bytes.is_empty() { none } else { read_reply(serial, bytes) }
+}
+
+// This runs many times, with a crash, a power loss or a disk fault at each write in turn.
+test "whatever fails during a rebuild, a total that was seen stays, and resending counts once" {
+  with_server(() => {
+    report("a", reading(1, 7, 10))
+    expect ask("a").lifetime == total(10)
+
+    seen = simulate(() => {
+      report("a", reading(2, 1, 5))
+      try_ask("a")
+    })
+
+    after = ask("a")
+    was_saved = after.epochs == [counters(10), counters(5)]
+    was_dropped = after.epochs == [counters(10)]
+    expect was_saved or (was_dropped and seen?.lifetime != total(15))
+
+    for sent in [reading(2, 1, 5), reading(1, 7, 10)] { report("a", sent) }
+    expect ask("a").epochs == [counters(10), counters(5)]
+
+    power_loss()
+    start([])
+    expect ask("a").epochs == [counters(10), counters(5)]
+  })
+}
