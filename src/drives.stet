@@ -1,4 +1,6 @@
 // One drive's wear, and the rules for merging a reading into it.
+must not panic
+
 import server/store
 
 pub const max_serial_size = 20
@@ -37,6 +39,10 @@ pub fn Drive.new(first: Reading) -> Drive { Drive { newest: first, open_epoch: f
 pub fn Drive.epochs(self) -> List<Counters> { @closed_epochs + [@open_epoch] }
 
 pub fn lifetime(epochs: [Counters]) -> Lifetime {
+  claim result.bytes_written == epochs.sum(epoch => epoch.bytes_written)
+  claim result.erase_cycles == epochs.sum(epoch => epoch.erase_cycles)
+  claim result.reallocated_blocks == epochs.sum(epoch => epoch.reallocated_blocks)
+
   Lifetime {
     bytes_written: epochs.sum(epoch => i128(epoch.bytes_written)),
     erase_cycles: epochs.sum(epoch => i128(epoch.erase_cycles)),
@@ -60,6 +66,41 @@ pub fn Drive.keeps_closed_epochs_of(self, earlier: Drive) -> Bool {
 }
 
 pub fn Drive.merge(edit self, reading: Reading) -> Outcome {
+  spec before = old self
+  spec is_newer = reading.sequence > before.newest.sequence
+
+  // Whatever the reading says, no total falls and no closed epoch changes.
+  claim @has_worn_from(before) and @keeps_closed_epochs_of(before)
+
+  // A duplicate or a late reading changes nothing, and nor does a refused one.
+  claim (result is :stale) == not is_newer
+  claim if result is :stale | :refused(_) { self == before } else { @newest == reading }
+
+  // A newer reading with a lower power-on count closes the open epoch, if there's room for another.
+  claim if is_newer and reading.power_ons < before.newest.power_ons {
+    if before.epochs().size < max_epochs {
+      result is :opened_epoch(_)
+    } else {
+      result is :refused(_)
+    }
+  }
+
+  claim if result is :opened_epoch(number) {
+    @closed_epochs == before.epochs()
+      and @open_epoch == reading.counters
+      and number == @epochs().size
+  }
+
+  // A drive whose power-on count rose, or that's just gone on writing, stays in its epoch.
+  spec has_gone_on = reading.power_ons == before.newest.power_ons
+    and reading.counters.bytes_written >= before.newest.counters.bytes_written
+  claim (result is :updated)
+    == (is_newer and (reading.power_ons > before.newest.power_ons or has_gone_on))
+  claim if result is :updated {
+    @closed_epochs == before.closed_epochs
+      and @open_epoch == highest(before.open_epoch, reading.counters)
+  }
+
   // Counters are running totals, so a duplicate or a late reading has nothing to add. This comes
   // first, because a late reading's lower power-on count would pass for a rebuild.
   if reading.sequence <= @newest.sequence { return :stale }
@@ -90,4 +131,21 @@ fn highest(a: Counters, b: Counters) -> Counters {
     erase_cycles: max(a.erase_cycles, b.erase_cycles),
     reallocated_blocks: max(a.reallocated_blocks, b.reallocated_blocks),
   }
+}
+
+// Merging a reading again changes nothing, even if any others were merged in between.
+pub fn repeat_changes_nothing(take drive: Drive, reading: Reading, between: [Reading]) -> Bool {
+  claim result
+
+  _ = drive.merge(reading)
+  for other in between {
+    invariant drive.newest.sequence >= reading.sequence
+      or (drive.closed_epochs.size + 1 == max_epochs and was_rebuilt(drive.newest, reading))
+
+    _ = drive.merge(other)
+  }
+
+  before = copy drive
+  _ = drive.merge(reading)
+  drive == before
 }

@@ -28,18 +28,21 @@ pub State is saved_state.Stored {
       now is some(drive) and drive.has_worn_from(earlier)
     })
 
-    tx.guard_rule("lifetime totals never go down", totals_hold)
+    kept_totals = tx.keeps_rule("lifetime totals never go down", totals_hold)
+    proved require kept_totals
 
     epochs_hold = after.drives.all_changes(before.drives, (_, was, now) => {
       earlier = was else return true
       now is some(drive) and drive.keeps_closed_epochs_of(earlier)
     })
 
-    tx.guard_rule("a closed epoch never changes", epochs_hold)
+    kept_epochs = tx.keeps_rule("a closed epoch never changes", epochs_hold)
+    proved require kept_epochs
 
     // With another secret, no saved drive could be found again.
     secret_holds = before.secret is none or after.secret == before.secret
-    tx.guard_rule("the secret never changes", secret_holds)
+    kept_secret = tx.keeps_rule("the secret never changes", secret_holds)
+    proved require kept_secret
   }
 }
 
@@ -59,8 +62,28 @@ pub fn State.epochs(self, serial: Serial) -> List<Counters> {
   drive.epochs()
 }
 
+// Every drive is still there, with no total lower and no closed epoch changed.
+spec fn State.follows(self, before: State) -> Bool {
+  every place: Place {
+    if before.drives.row(place) is some(earlier) {
+      @drives.row(place) is some(drive)
+        and drive.has_worn_from(earlier)
+        and drive.keeps_closed_epochs_of(earlier)
+    }
+  }
+}
+
 // A full table turns new drives away, since evicting one would lower its totals.
 fn State.merge(edit self, report: Report, max_drives: Size) -> Outcome {
+  claim @follows(old self)
+
+  // No other serial's drive is touched, whatever the hashes are.
+  claim every place: Place {
+    if place.1 != report.serial { @drives.row(place) == (old @drives).row(place) }
+  }
+
+  claim if result is :stale | :refused(_) { identical(self, old self) }
+
   secret = @secret else new_secret()
   place = place_of(secret, report.serial)
   var drive = @drives.get(place) else {
@@ -77,8 +100,14 @@ fn State.merge(edit self, report: Report, max_drives: Size) -> Outcome {
 
 // Merges the reports in order, and returns an outcome for each.
 pub fn State.merge_all(edit self, reports: [Report], max_drives: Size) -> List<Outcome> {
+  claim @follows(old self)
+
   var outcomes = List<Outcome>()
-  for report in reports { outcomes.push(@merge(report, max_drives)) }
+  for report in reports {
+    invariant @follows(old self)
+
+    outcomes.push(@merge(report, max_drives))
+  }
 
   outcomes
 }
