@@ -57,6 +57,8 @@ fn new_secret() -> Secret {
 
 // Returns an empty list for a drive that has never reported.
 pub fn State.epochs(self, serial: Serial) -> List<Counters> {
+  claim result.size <= drives.max_epochs
+
   secret = @secret else return []
   drive = @drives.get(place_of(secret, serial)) else return []
   drive.epochs()

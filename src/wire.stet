@@ -1,4 +1,6 @@
 // The datagrams, as bytes. README.md has their layouts.
+must not panic
+
 import ./drives { Counters, Reading, Report, Serial, max_serial_size }
 
 const magic = "WEAR"
@@ -29,7 +31,29 @@ pub type Malformed =
   | bad_serial
   | bad_padding
 
+// README.md's layouts, with their own numbers.
+spec fn is_well_formed(bytes: [u8]) -> Bool {
+  bytes.size >= 26
+    and bytes[..4] == "WEAR".bytes
+    and bytes[4] == 1
+    and is_padded_serial(bytes[6..26])
+    and ((bytes[5] == 1 and bytes.size == 62)
+      or (bytes[5] == 2 and bytes.size >= 82 and every byte in bytes[32..] { byte == 0 }))
+}
+
+spec fn is_padded_serial(field: [u8]) -> Bool {
+  end = field.find(0) else field.size
+  end >= 1
+    and (every byte in field[..end] { '!' <= byte <= '~' })
+    and every byte in field[end..] { byte == 0 }
+}
+
 pub fn parse(bytes: [u8]) -> Request fails Malformed {
+  claim succeeds == is_well_formed(bytes)
+
+  // A reply is held to the size of the datagram that really arrived.
+  claim if succeeds and result is :query(query) { query.size == bytes.size }
+
   if bytes.size < header_size { fail :wrong_size }
   if not bytes.starts_with(magic) { fail :wrong_magic }
   if bytes[4] != version { fail :unknown_version }
@@ -48,6 +72,10 @@ pub fn parse(bytes: [u8]) -> Request fails Malformed {
 
 // Only zeros may follow the serial, so that each serial has one spelling.
 fn parse_serial(field: [u8]) -> Serial? {
+  require field.size == max_serial_size
+
+  claim (result is not none) == is_padded_serial(field)
+
   end = field.find_or_end(0)
   if field[end..].any(byte => byte != 0) { return none }
   Serial.of(try field[..end].utf8())
@@ -75,6 +103,8 @@ fn parse_query(serial: Serial, bytes: [u8]) -> Query? {
 pub fn reply(query: Query, epochs: [Counters]) -> List<u8> {
   require epochs.size <= drives.max_epochs
 
+  claim result.size <= query.size
+
   var bytes = concat([magic, [version, reply_kind], query.serial])
   bytes.grow_to(header_size, 0)
   bytes.put_be32(query.id)
@@ -88,6 +118,8 @@ pub fn reply(query: Query, epochs: [Counters]) -> List<u8> {
 
   room = (query.size - bare_reply_size) / epoch_size
   for at in Int(query.skip)..min(epochs.size, query.skip + room) {
+    invariant bytes.size == bare_reply_size + (at - query.skip) * epoch_size
+
     bytes.put_be64(epochs[at].bytes_written)
     bytes.put_be64(epochs[at].erase_cycles)
     bytes.put_be64(epochs[at].reallocated_blocks)
@@ -97,6 +129,8 @@ pub fn reply(query: Query, epochs: [Counters]) -> List<u8> {
 }
 
 fn put_be128(edit bytes: List<u8>, total: i128) {
+  require total >= 0
+
   bytes.put_be64(u64(total >> 64))
   bytes.put_be64(u64.wrap(total))
 }
