@@ -1,0 +1,79 @@
+#!/usr/bin/env python3
+"""Fills the built collector's table over real sockets, kills it, and reads every drive back.
+
+The test runner sets PROGRAM and PORT, and starts this in an empty folder.
+"""
+import itertools
+import os
+import socket
+import struct
+import subprocess
+
+DRIVES = 100_000  # the default limit
+EPOCHS = 100
+LARGEST_DATAGRAM = 65_507
+MOST = 2**64 - 1
+ADDRESS = ("127.0.0.1", int(os.environ["PORT"]))
+
+client = socket.socket(socket.AF_INET, socket.SOCK_DGRAM)
+client.settimeout(30)
+query_ids = itertools.count()
+
+
+def start():
+    command = [os.environ["PROGRAM"], "--listen", "%s:%d" % ADDRESS]
+    server = subprocess.Popen(command, stdout=subprocess.PIPE)
+    assert server.stdout.readline().startswith(b"listening on")
+    return server
+
+
+def header(kind, serial):
+    return struct.pack(">4sBB20s", b"WEAR", 1, kind, serial.encode())
+
+
+def report(serial, power_ons, sequence, counters):
+    client.sendto(header(1, serial) + struct.pack(">I4Q", power_ons, sequence, *counters), ADDRESS)
+
+
+def ask(serial, size=130):
+    """Returns the drive's lifetime totals and its listed epochs."""
+    start_of_query = struct.pack(">IH", next(query_ids), 0)
+    client.sendto((header(2, serial) + start_of_query).ljust(size, b"\0"), ADDRESS)
+    reply = client.recv(65_535)
+    assert reply[:32] == header(3, serial) + start_of_query and len(reply) <= size
+    lifetime = tuple(int.from_bytes(reply[at : at + 16], "big") for at in (34, 50, 66))
+    return lifetime, list(struct.iter_unpack(">3Q", reply[82:]))
+
+
+def fill():
+    for sequence in range(EPOCHS + 1):
+        report("worn", 1_000 - sequence, sequence, (MOST, MOST, MOST))
+    ask("worn")
+
+    for number in range(1, DRIVES + 1):
+        report(f"SN-{number}", 1, 1, (number, 2, 3))
+        if number % 100 == 0:
+            ask("worn")  # Waiting for a reply keeps the socket's buffer from overflowing.
+
+
+def check():
+    assert ask("worn", LARGEST_DATAGRAM) == ((MOST * EPOCHS,) * 3, [(MOST,) * 3] * EPOCHS)
+    for number in range(1, DRIVES):
+        assert ask(f"SN-{number}") == ((number, 2, 3), [(number, 2, 3)])
+    assert ask(f"SN-{DRIVES}") == ((0, 0, 0), []), "one drive too many was let in"
+
+
+server = start()
+try:
+    fill()
+    server.kill()
+    server.wait()
+
+    server = start()
+    client.sendto(b"\xff" * LARGEST_DATAGRAM, ADDRESS)
+    client.sendto(b"", ADDRESS)
+    check()
+    server.terminate()
+    assert server.wait(10) == 0
+finally:
+    server.kill()
