@@ -23,3 +23,19 @@
 5. A malformed datagram changes nothing and gets no reply.
 6. No choice of serials can slow the table down or mix two drives up.
 7. A reply is never larger than its query, so a forged sender can't be flooded through us.
+
+## Other rules
+- Of two reports with the same sequence number, the first stands. Late and duplicate reports aren't
+  logged.
+- Within an epoch, each total is the highest that a merged report gave.
+- A report from before a rebuild that arrives after the new epoch has opened is ignored, even if it
+  has wear that its epoch missed. So is one from before the first report that was received.
+- Epochs are numbered from 1 in the log, and serials are case sensitive.
+- A full table rejects new drives and keeps following the ones that it has. Nothing is evicted. A
+  drive with 100 epochs has its reports rejected from its next rebuild on.
+- A query is answered after the reports that arrived before it are on disk. Reports that can't be
+  saved, as on a full disk, are logged and dropped, and queries go on.
+- Up to 100,000 datagrams wait for the disk, and a shutdown handles those first. Beyond that, the
+  system drops them.
+- Every new epoch is logged. Malformed datagrams get 10 lines a second after the first 100, and so
+  do reports that are rejected or can't be saved. The next line says how many were left out.
