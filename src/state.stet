@@ -1,5 +1,4 @@
 // The saved table of drives.
-import arrays
 import siphash
 import server/saved_state
 import server/store
@@ -51,8 +50,10 @@ fn place_of(secret: Secret, serial: Serial) -> Place {
 }
 
 fn new_secret() -> Secret {
-  drawn = Random.bytes(16)
-  arrays.filled_by(i => drawn[i])
+  var secret: Secret = [0; 16]
+  for at, byte in Random.bytes(16) { secret[at] = byte }
+
+  secret
 }
 
 // Returns an empty list for a drive that has never reported.
