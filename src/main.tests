@@ -1,8 +1,8 @@
 // These tests run the real main on a simulated network, disk and clock.
 import tasks
 import server/scenarios {
-  checkpoint, power_loss, send_sigterm, set_disk_fault, start, stored_rows, udp_connect_to, wait,
-  write_bytes,
+  Checkpoint, checkpoint, power_loss, send_sigterm, set_disk_fault, start, stored_rows,
+  udp_connect_to, wait, write_bytes,
 }
 import ./drives { Counters, Reading }
 import ./samples {
@@ -204,6 +204,93 @@ test "malformed datagrams are logged with the reason, but a flood of them is onl
     wait(1s)
     _ = send("stranger", "?")
     expect since.was_logged("left_out=50")
+  })
+}
+
+// Sends the datagrams in order, a millisecond apart, so that each is a batch of its own.
+fn flood(datagrams: [List<u8>]) {
+  _ = tasks.map_index(datagrams.size, i => {
+    _ = tasks.sleep(1ms * i)
+    expect send("flooder-{i}", datagrams[i]).is_empty()
+  })
+}
+
+// A flood of 150 lasts long enough to earn one line more than the first 100.
+const lines_for_flood = 101
+
+fn count_logged(since: Checkpoint, text: Str) -> Int {
+  since.log_lines().count(line => line.contains(text))
+}
+
+test "a flood of rejected reports is only counted, and leaves room for other warnings" {
+  scenarios.run(main, settings: ["--listen", "127.0.0.1:8090", "--max-drives", "1"], () => {
+    for number in 1..=100 { report("worn", reading(u64(number), u32(200 - number), 1)) }
+
+    (serial, reason) = each(("new", "too_many_drives"), ("worn", "too_many_epochs"))
+    rejected = report_bytes(serial, reading(101, 1, 1))
+    since = checkpoint()
+    flood(List.filled(150, rejected))
+    expect count_logged(since, "rejected a report reason=\"{reason}\"") == lines_for_flood
+
+    _ = send("stranger", "?")
+    expect since.was_logged("rejected a datagram")
+
+    wait(1s)
+    _ = send("stranger", rejected)
+    expect since.log_lines().last() is some(line) and line.contains("left_out=")
+  })
+}
+
+test "a flood of reports that can't be saved is only counted" {
+  with_server(() => {
+    report("a", reading(1, 7, 10))
+    set_disk_fault(:full)
+    since = checkpoint()
+    flood(List.filled(150, report_bytes("a", reading(2, 7, 20))))
+    expect count_logged(since, "couldn't save reports") == lines_for_flood
+  })
+}
+
+test "every new epoch is logged, even in a flood" {
+  with_server(() => {
+    since = checkpoint()
+    for serial in ["a", "b"] {
+      flood(List.filled_by(100, i => report_bytes(serial, reading(u64(i), u32(200 - i), 1))))
+    }
+
+    expect count_logged(since, "opened an epoch") == 2 * 99
+  })
+}
+
+// The log's field for this client's address, which a malformed datagram brings out.
+fn from_field_of(client: Str) -> Text {
+  since = checkpoint()
+  _ = send(client, "?")
+  "from=" + (since.log_lines()[0].cut_text("from=").1 else panic("the line has a sender"))
+}
+
+test "each line of a batch names its own report and sender" {
+  scenarios.run(main, settings: ["--listen", "127.0.0.1:8090", "--max-drives", "2"], () => {
+    from = ["a", "b", "c"].map(client => from_field_of(client))
+    expect Set.of(from).size == 3
+    report("a", reading(1, 7, 10))
+
+    // All that follows b's first report waits for the disk, and is handled as one batch.
+    set_disk_fault(:slow(2s))
+    since = checkpoint()
+    report("b", reading(1, 7, 10))
+    _ = send("stranger", query_bytes("a"))
+    _ = send("stranger", report_bytes("a", reading(2, 7, 20)))
+    report("b", reading(2, 1, 5))
+    report("c", reading(1, 7, 10))
+    report("a", reading(3, 1, 5))
+    _ = ask("a")
+
+    expect since.log_lines().filter(line => line.contains("from=")) == [
+      `info: opened an epoch serial="b" epoch=2 ` + from[1],
+      `warn: rejected a report reason="too_many_drives" serial="c" ` + from[2],
+      `info: opened an epoch serial="a" epoch=2 ` + from[0],
+    ]
   })
 }
 
