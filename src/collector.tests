@@ -5,7 +5,7 @@ import system { FakeDisk, FakeEnv }
 import server/saved_state
 import ./drives { Lifetime }
 import ./fleet { Member, Step, is_at_most, play, serial_of }
-import ./samples { report_bytes, total }
+import ./samples { counters, reading, report_bytes, total }
 import ./state { State }
 
 // The highest totals that the table has had so far, for each Member.
@@ -87,5 +87,115 @@ test "duplicates and late reports on both sides of a rebuild never lower the tot
     socket = net.listen_udp("127.0.0.1", 9125)
     always(no_total_has_fallen, () => collect(socket, run))
     expect Seen.peak(:left) == total(34) and Seen.peak(:right) == total(7)
+  }
+}
+
+// Runs `send` against the collector. Returns what `serve` did, or none if it was still running.
+fn serve_during(send: concurrent fn(net.Socket)) -> Bool? {
+  socket = net.listen_udp("127.0.0.1", 9125)
+  :ok(client) = Udp.connect("127.0.0.1", 9125) else panic("the network has no faults")
+  tasks.cancel_when(
+    () => {
+      was_told_to_stop = serve(socket, max_drives: 2)
+      if tasks.is_canceled() { none } else { some(was_told_to_stop) }
+    },
+    () => {
+      send(client)
+      _ = tasks.sleep(1s)
+    },
+  )
+}
+
+fn send_wear(client: net.Socket, wear: u64) {
+  expect Udp.write(client, report_bytes("a", reading(wear, 1, wear))) is :sent
+}
+
+test "the collector goes on after an error that leaves its socket working" {
+  with saved_state.Store = database.open_in("data") {
+    Udp.receive.answer_next(each(:refused, :timed_out))
+    expect serve_during(client => send_wear(client, 10)) is none
+    expect database.state().epochs("a") == [counters(10)]
+  }
+}
+
+test "a socket that fails stops the collector, which first saves what it has received" {
+  with saved_state.Store = database.open_in("data") {
+    failure: Udp.receive = each(:closed, :malformed)
+    ending = serve_during(client => {
+      _ = tasks.sleep(1ms)
+      Udp.receive.answer_next(failure)  // This is for the call after the one that's waiting.
+      send_wear(client, 10)
+    })
+
+    expect ending == some(false)
+    expect database.state().epochs("a") == [counters(10)]
+  }
+}
+
+// A disk whose syncs take 20 s.
+data SlowDisk {}
+
+SlowDisk is Disk {
+  forward open,
+    open_like,
+    open_to_change,
+    open_above,
+    save_target,
+    draft,
+    draft_in_turn,
+    draft_like,
+    create_to_replace,
+    publish,
+    copy_range,
+    read_at,
+    read_at_yielding,
+    write_at,
+    sync,
+    resize,
+    reserve,
+    truncate_and_reopen,
+    size,
+    stat_file,
+    lock,
+    is_locked,
+    sync_parent,
+    unlink,
+    keep_open,
+    free_space,
+    close,
+    real_path
+
+  fn sync_yielding(self, file: system.OpenFile, whole: Bool) -> Disk.sync_yielding {
+    _ = tasks.sleep(20s)
+    Disk.sync_yielding(file, whole)
+  }
+}
+
+// SIGTERM arrives 10 s after the collector starts.
+data LateSignal {}
+
+LateSignal is Signal {
+  fn wait_for_term(self) -> Signal.wait_for_term {
+    _ = tasks.sleep(10s)
+    :stop
+  }
+}
+
+test "100,000 datagrams wait for the disk, no more, and a shutdown saves them" {
+  set_time_limit(120s)
+  with Disk = SlowDisk {}, Signal = LateSignal {}, saved_state.Store = database.open_in("data") {
+    ending = serve_during(client => {
+      // The first report keeps the disk busy until well after the signal.
+      send_wear(client, 0)
+      for wear in 1..=101_000 {
+        if wear % 100 == 1 { _ = tasks.sleep(5ms) }  // The socket's own buffer is small.
+        send_wear(client, u64(wear))
+      }
+
+      _ = tasks.sleep(1h)
+    })
+
+    expect ending == some(true)
+    expect database.state().epochs("a") == [counters(100_000)]
   }
 }
