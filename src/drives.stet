@@ -26,7 +26,13 @@ pub type Drive {
   pub readonly newest: Reading,
   pub readonly closed_epochs: List<Counters> = [],  // oldest first
   pub readonly open_epoch: Counters,
-} where closed_epochs.size < max_epochs
+
+  // It was rebuilt when there was no room for another epoch. Without this mark, its later readings
+  // would pass for the last epoch's as soon as their power-on count caught up.
+  pub readonly is_past_last_epoch: Bool = false,
+}
+  where closed_epochs.size < max_epochs
+    and (not is_past_last_epoch or closed_epochs.size + 1 == max_epochs)
 
 pub Drive is store.Row, Equal
 
@@ -72,9 +78,19 @@ pub fn Drive.merge(edit self, reading: Reading) -> Outcome {
   // Whatever the reading says, no total falls and no closed epoch changes.
   claim @has_worn_from(before) and @keeps_closed_epochs_of(before)
 
-  // A duplicate or a late reading changes nothing, and nor does a refused one.
+  // A duplicate or a late reading changes nothing, and a refused one only marks the drive.
   claim (result is :stale) == not is_newer
-  claim if result is :stale | :refused(_) { self == before } else { @newest == reading }
+  claim match result {
+    :stale => self == before
+    :refused(reason) => reason is :too_many_epochs
+      and self == Drive { ..before, is_past_last_epoch: true }
+    :updated | :opened_epoch(_) => @newest == reading and not @is_past_last_epoch
+    :first_seen => false
+  }
+
+  // Only a drive that has used all of its epochs is refused, and then nothing changes it again.
+  claim if result is :refused(_) { before.epochs().size == max_epochs }
+  claim if before.is_past_last_epoch { self == before }
 
   // A newer reading with a lower power-on count closes the open epoch, if there's room for another.
   claim if is_newer and reading.power_ons < before.newest.power_ons {
@@ -95,7 +111,9 @@ pub fn Drive.merge(edit self, reading: Reading) -> Outcome {
   spec has_gone_on = reading.power_ons == before.newest.power_ons
     and reading.counters.bytes_written >= before.newest.counters.bytes_written
   claim (result is :updated)
-    == (is_newer and (reading.power_ons > before.newest.power_ons or has_gone_on))
+    == (is_newer
+      and not before.is_past_last_epoch
+      and (reading.power_ons > before.newest.power_ons or has_gone_on))
   claim if result is :updated {
     @closed_epochs == before.closed_epochs
       and @open_epoch == highest(before.open_epoch, reading.counters)
@@ -105,13 +123,17 @@ pub fn Drive.merge(edit self, reading: Reading) -> Outcome {
   // first, because a late reading's lower power-on count would pass for a rebuild.
   if reading.sequence <= @newest.sequence { return :stale }
 
-  if not was_rebuilt(@newest, reading) {
+  if not @is_past_last_epoch and not was_rebuilt(@newest, reading) {
     @open_epoch = highest(@open_epoch, reading.counters)
     @newest = reading
     return :updated
   }
 
-  if @closed_epochs.size + 1 == max_epochs { return :refused(:too_many_epochs) }
+  if @closed_epochs.size + 1 == max_epochs {
+    @is_past_last_epoch = true
+    return :refused(:too_many_epochs)
+  }
+
   @closed_epochs.push(@open_epoch)
   @open_epoch = reading.counters
   @newest = reading
@@ -139,8 +161,7 @@ pub fn repeat_changes_nothing(take drive: Drive, reading: Reading, between: [Rea
 
   _ = drive.merge(reading)
   for other in between {
-    invariant drive.newest.sequence >= reading.sequence
-      or (drive.closed_epochs.size + 1 == max_epochs and was_rebuilt(drive.newest, reading))
+    invariant drive.newest.sequence >= reading.sequence or drive.is_past_last_epoch
 
     _ = drive.merge(other)
   }

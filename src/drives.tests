@@ -63,5 +63,10 @@ test "the largest counters add up exactly in the most epochs, and one more rebui
   expect lifetime(drive.epochs()).bytes_written == i128(most) * 100
   before = copy drive
   expect drive.merge(reading(101, 1, 0)) is :refused(:too_many_epochs)
-  expect drive == before
+  expect drive == Drive { ..before, is_past_last_epoch: true }
+
+  // The rebuilt drive's readings stay out, even once they look like the last epoch's.
+  caught_up = Reading { sequence: 102, power_ons: each(100, 101), counters: worn }
+  expect drive.merge(caught_up) is :refused(:too_many_epochs)
+  expect drive == Drive { ..before, is_past_last_epoch: true }
 }

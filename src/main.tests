@@ -194,6 +194,20 @@ test "a rebuild past the last epoch is logged, and the totals stay" {
   })
 }
 
+test "a drive that has run out of epochs is still rejected once its power-on count catches up" {
+  with_server(() => {
+    for number in 1..=101 { report("a", reading(u64(number), u32(200 - number), 1)) }
+    expect ask("a").lifetime == total(100)
+
+    power_loss()
+    start([])
+    since = checkpoint()
+    report("a", reading(102, 500, 50))
+    expect ask("a").lifetime == total(100)
+    expect since.was_logged(`rejected a report reason="too_many_epochs" serial="a"`)
+  })
+}
+
 test "malformed datagrams are logged with the reason, but a flood of them is only counted" {
   with_server(() => {
     since = checkpoint()

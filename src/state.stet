@@ -85,7 +85,7 @@ fn State.merge(edit self, report: Report, max_drives: Size) -> Outcome {
     if place.1 != report.serial { @drives.row(place) == (old @drives).row(place) }
   }
 
-  claim if result is :stale | :refused(_) { identical(self, old self) }
+  claim if result is :stale | :refused(:too_many_drives) { identical(self, old self) }
 
   secret = @secret else new_secret()
   place = place_of(secret, report.serial)
@@ -96,8 +96,10 @@ fn State.merge(edit self, report: Report, max_drives: Size) -> Outcome {
     return :first_seen
   }
 
+  // A flood of stale or refused reports mustn't cost a write each.
+  was_past_last_epoch = drive.is_past_last_epoch
   outcome = drive.merge(report.reading)
-  if outcome is :updated | :opened_epoch(_) { @drives.put(place, drive) }
+  if outcome is not :stale and not was_past_last_epoch { @drives.put(place, drive) }
   outcome
 }
 
