@@ -40,7 +40,23 @@ pub type Refusal = too_many_epochs | too_many_drives
 
 pub type Outcome = first_seen | updated | stale | opened_epoch(Int) | refused(Refusal)
 
-pub fn Drive.new(first: Reading) -> Drive { Drive { newest: first, open_epoch: first.counters } }
+// The harm that must never happen, in terms of the epochs that two queries show, oldest first.
+pub spec fn no_total_fell(earlier: [Counters], later: [Counters]) -> Bool {
+  later.sum(it => it.bytes_written) >= earlier.sum(it => it.bytes_written)
+    and later.sum(it => it.erase_cycles) >= earlier.sum(it => it.erase_cycles)
+    and later.sum(it => it.reallocated_blocks) >= earlier.sum(it => it.reallocated_blocks)
+}
+
+// Every epoch but the last is closed.
+pub spec fn no_closed_epoch_changed(earlier: [Counters], later: [Counters]) -> Bool {
+  later.size >= earlier.size and every at in 0..earlier.size - 1 { later[at] == earlier[at] }
+}
+
+pub fn Drive.new(first: Reading) -> Drive {
+  claim result.newest == first and result.epochs() == [first.counters]
+
+  Drive { newest: first, open_epoch: first.counters }
+}
 
 pub fn Drive.epochs(self) -> List<Counters> { @closed_epochs + [@open_epoch] }
 
@@ -58,6 +74,8 @@ pub fn lifetime(epochs: [Counters]) -> Lifetime {
 
 // Whether none of this drive's lifetime totals is below what it was.
 pub fn Drive.has_worn_from(self, earlier: Drive) -> Bool {
+  claim result == no_total_fell(earlier.epochs(), @epochs())
+
   now = lifetime(@epochs())
   then = lifetime(earlier.epochs())
   now.bytes_written >= then.bytes_written
@@ -67,6 +85,8 @@ pub fn Drive.has_worn_from(self, earlier: Drive) -> Bool {
 
 // Whether every epoch that was closed is still there, as it was.
 pub fn Drive.keeps_closed_epochs_of(self, earlier: Drive) -> Bool {
+  claim result == no_closed_epoch_changed(earlier.epochs(), @epochs())
+
   count = earlier.closed_epochs.size
   count <= @closed_epochs.size and @closed_epochs[..count] == earlier.closed_epochs
 }
@@ -147,7 +167,19 @@ fn was_rebuilt(earlier: Reading, later: Reading) -> Bool {
   later.counters.bytes_written < earlier.counters.bytes_written
 }
 
+pub spec fn Counters.is_at_least(self, other: Counters) -> Bool {
+  @bytes_written >= other.bytes_written
+    and @erase_cycles >= other.erase_cycles
+    and @reallocated_blocks >= other.reallocated_blocks
+}
+
 fn highest(a: Counters, b: Counters) -> Counters {
+  // No wear is lost, and none is invented.
+  claim result.is_at_least(a) and result.is_at_least(b)
+  claim [a.bytes_written, b.bytes_written].has(result.bytes_written)
+    and [a.erase_cycles, b.erase_cycles].has(result.erase_cycles)
+    and [a.reallocated_blocks, b.reallocated_blocks].has(result.reallocated_blocks)
+
   Counters {
     bytes_written: max(a.bytes_written, b.bytes_written),
     erase_cycles: max(a.erase_cycles, b.erase_cycles),
