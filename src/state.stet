@@ -46,10 +46,15 @@ pub State is saved_state.Stored {
 }
 
 fn place_of(secret: Secret, serial: Serial) -> Place {
+  claim result.0 == siphash.siphash(secret, serial.bytes) and result.1 == serial
+
   (siphash.siphash(secret, serial.bytes), serial)
 }
 
 fn new_secret() -> Secret {
+  // Every byte of it comes from the system's unpredictable source.
+  claim any Random.bytes(_) returned drawn { result[..] == drawn }
+
   var secret: Secret = [0; 16]
   for at, byte in Random.bytes(16) { secret[at] = byte }
 
@@ -86,6 +91,12 @@ fn State.merge(edit self, report: Report, max_drives: Size) -> Outcome {
   }
 
   claim if result is :stale | :refused(:too_many_drives) { identical(self, old self) }
+
+  // A secret is kept for good, and the first one is freshly drawn.
+  claim if old @secret is not none { @secret == old @secret }
+  claim if old @secret is none and @secret is some(saved) {
+    any new_secret() returned drawn { saved == drawn }
+  }
 
   secret = @secret else new_secret()
   place = place_of(secret, report.serial)

@@ -30,6 +30,19 @@ test "serials that were crafted to pile up in one collector are spread out in an
   for at, serial in crafted { expect state.epochs(serial) == [counters(u64(at))] }
 }
 
+test "each of a secret's 16 bytes differs from one collector to the next" {
+  secrets = List.filled_by(64, _ => with_drives(["a"]).secret else panic("a drive has a secret"))
+  for at in 0..16 { expect Set.of(secrets.map(secret => secret[at])).size > 40 }
+}
+
+// The hash comes from another implementation of SipHash-2-4. If places were worked out any other
+// way, the drives that are already saved couldn't be found.
+test "a serial's place is the one that earlier releases saved it under" {
+  secret: Secret = [0, 1, 2, 3, 4, 5, 6, 7, 8, 9, 10, 11, 12, 13, 14, 15]
+  serial: Serial = "SN-45678901234567890"
+  expect place_of(secret, serial) == (0x78538f049d88b18f, serial)
+}
+
 test "serials that are nearly the same are different drives" {
   serials: List<Serial> = ["a", "A", "aa", "a0"]
   state = with_drives(serials)
