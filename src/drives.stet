@@ -40,6 +40,8 @@ pub type Refusal = too_many_epochs | too_many_drives
 
 pub type Outcome = first_seen | updated | stale | opened_epoch(Int) | refused(Refusal)
 
+pub spec fn Outcome.is_accepted(self) -> Bool { self is :first_seen | :updated | :opened_epoch(_) }
+
 // The harm that must never happen, in terms of the epochs that two queries show, oldest first.
 pub spec fn no_total_fell(earlier: [Counters], later: [Counters]) -> Bool {
   later.sum(it => it.bytes_written) >= earlier.sum(it => it.bytes_written)
@@ -158,6 +160,13 @@ pub fn Drive.merge(edit self, reading: Reading) -> Outcome {
   @open_epoch = reading.counters
   @newest = reading
   :opened_epoch(@closed_epochs.size + 1)
+}
+
+// What `merge` makes of a copy, for claims, which can't call a function that edits.
+pub fn Drive.merged(self, reading: Reading) -> (Drive, Outcome) {
+  var drive = copy self
+  outcome = drive.merge(reading)
+  (drive, outcome)
 }
 
 // A drive that was powered on only once starts over at the same count, and then its bytes written

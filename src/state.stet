@@ -1,4 +1,6 @@
 // The saved table of drives.
+part guarantees
+
 import siphash
 import server/saved_state
 import server/store
@@ -42,8 +44,19 @@ pub State is saved_state.Stored {
     secret_holds = before.secret is none or after.secret == before.secret
     kept_secret = tx.keeps_rule("the secret never changes", secret_holds)
     proved require kept_secret
+
+    if not tx.skips_proof {
+      proved require if before.is_valid() { after.is_valid() }
+    }
   }
 }
+
+// No drive is saved without the secret that finds it. Every change is proved to keep this true.
+spec fn State.is_valid(self) -> Bool {
+  @secret is not none or every place: Place { @drives.row(place) is none }
+}
+
+pub proof fn new_state_is_valid() { claim State {}.is_valid() }
 
 fn place_of(secret: Secret, serial: Serial) -> Place {
   claim result.0 == siphash.siphash(secret, serial.bytes) and result.1 == serial
@@ -61,9 +74,17 @@ fn new_secret() -> Secret {
   secret
 }
 
+// The drive that a query for this serial finds.
+spec fn State.drive_of(self, serial: Serial) -> Drive? {
+  @drives.row(place_of(try @secret, serial))
+}
+
+spec fn State.is_full(self, max_drives: Size) -> Bool { @drives.count_in(:all) >= max_drives }
+
 // Returns an empty list for a drive that has never reported.
 pub fn State.epochs(self, serial: Serial) -> List<Counters> {
   claim result.size <= drives.max_epochs
+  claim if @drive_of(serial) is some(drive) { result == drive.epochs() } else { result.is_empty() }
 
   secret = @secret else return []
   drive = @drives.get(place_of(secret, serial)) else return []
@@ -81,9 +102,44 @@ spec fn State.follows(self, before: State) -> Bool {
   }
 }
 
+// The table has a reading as new as this report's, or has turned its drive away for good.
+spec fn State.has_dealt_with(self, report: Report, max_drives: Size) -> Bool {
+  drive = @drive_of(report.serial) else return @is_full(max_drives)
+  drive.newest.sequence >= report.reading.sequence or drive.is_past_last_epoch
+}
+
+// A query for the report's serial lists an epoch with all of the report's wear.
+spec fn State.shows(self, report: Report) -> Bool {
+  @drive_of(report.serial) is some(drive)
+    and (drive.open_epoch.is_at_least(report.reading.counters)
+      or any epoch in drive.closed_epochs { epoch.is_at_least(report.reading.counters) })
+}
+
 // A full table turns new drives away, since evicting one would lower its totals.
 fn State.merge(edit self, report: Report, max_drives: Size) -> Outcome {
   claim @follows(old self)
+
+  spec before = old self
+
+  // A known drive ends up just as `Drive.merge` leaves it, however full the table is.
+  claim if before.drive_of(report.serial) is some(earlier) {
+    (drive, outcome) = earlier.merged(report.reading)
+    result == outcome and @drive_of(report.serial) == some(drive)
+  }
+
+  // A new drive is taken in if there's room, and only then.
+  claim if before.is_valid() and before.drive_of(report.serial) is none {
+    if before.is_full(max_drives) {
+      result is :refused(:too_many_drives)
+    } else {
+      result is :first_seen and @drive_of(report.serial) == some(Drive(report.reading))
+    }
+  }
+
+  // Only a new drive takes up room.
+  claim if result is :first_seen { not before.is_full(max_drives) }
+  claim @drives.count_in(:all)
+    == before.drives.count_in(:all) + if result is :first_seen { 1 } else { 0 }
 
   // No other serial's drive is touched, whatever the hashes are.
   claim every place: Place {
@@ -116,11 +172,69 @@ fn State.merge(edit self, report: Report, max_drives: Size) -> Outcome {
 
 // Merges the reports in order, and returns an outcome for each.
 pub fn State.merge_all(edit self, reports: [Report], max_drives: Size) -> List<Outcome> {
+  spec was_valid = (old self).is_valid()
+
   claim @follows(old self)
+  claim if old @secret is not none { @secret == old @secret }
+  claim if was_valid { @is_valid() }
+
+  // Each report is merged once, in order.
+  claim result.size == reports.size and State.merge.calls.size == reports.size
+  claim before State.merge(_, report, limit) {
+    report == reports[State.merge.calls.size] and limit == max_drives
+  }
+
+  // No report is skipped, and one that's accepted is there for a query to find.
+  claim if was_valid {
+    every report in reports { @has_dealt_with(report, max_drives) }
+  }
+
+  claim if was_valid {
+    every at, report in reports {
+      if result[at].is_accepted() { @shows(report) }
+    }
+  }
+
+  // Both of those stay true through later batches.
+  claim every earlier: Report {
+    if was_valid and (old self).has_dealt_with(earlier, max_drives) {
+      @has_dealt_with(earlier, max_drives)
+    }
+  }
+
+  claim every earlier: Report {
+    if (old self).shows(earlier) { @shows(earlier) }
+  }
+
+  // The table never outgrows its limit.
+  claim @drives.count_in(:all) <= max(max_drives, (old @drives).count_in(:all))
 
   var outcomes = List<Outcome>()
-  for report in reports {
+  for done, report in reports {
     invariant @follows(old self)
+    invariant if old @secret is not none { @secret == old @secret }
+    invariant outcomes.size == done and State.merge.calls.size == done
+    invariant every earlier: Report {
+      if was_valid and (old self).has_dealt_with(earlier, max_drives) {
+        @has_dealt_with(earlier, max_drives)
+      }
+    }
+
+    invariant every earlier: Report {
+      if (old self).shows(earlier) { @shows(earlier) }
+    }
+
+    invariant @drives.count_in(:all) <= max(max_drives, (old @drives).count_in(:all))
+    invariant if was_valid { @is_valid() }
+    invariant if was_valid {
+      every at in 0..done { @has_dealt_with(reports[at], max_drives) }
+    }
+
+    invariant if was_valid {
+      every at in 0..done {
+        if outcomes[at].is_accepted() { @shows(reports[at]) }
+      }
+    }
 
     outcomes.push(@merge(report, max_drives))
   }

@@ -1,0 +1,44 @@
+// The rules that span several changes, in terms of what a query shows. Nothing calls these
+// functions. Each one plays out a story, and is proved to end well for every table and every
+// report.
+part of state
+
+// An accepted report is what a query for its serial finds, and no later report takes its wear away.
+pub fn accepted_report_is_found(
+  edit state: State,
+  report: Report,
+  later: [Report],
+  max_drives: Size,
+) -> ProofOnly<Bool> {
+  proved require state.is_valid()
+
+  claim result
+
+  outcome = state.merge(report, max_drives)
+  at_once = state.epochs(report.serial)
+  _ = state.merge_all(later, max_drives)
+  afterward = state.epochs(report.serial)
+
+  spec wear = report.reading.counters
+  spec is_found = at_once.last() is some(open)
+    and (if outcome is :updated { open.is_at_least(wear) } else { open == wear })
+    and any epoch in afterward { epoch.is_at_least(wear) }
+  proof_only(if outcome.is_accepted() { is_found } else { true })
+}
+
+// Whatever arrives between two queries, no lifetime total falls and no closed epoch changes.
+pub fn queries_never_go_back(
+  edit state: State,
+  serial: Serial,
+  reports: [Report],
+  max_drives: Size,
+) -> ProofOnly<Bool> {
+  claim result
+
+  earlier = state.epochs(serial)
+  _ = state.merge_all(reports, max_drives)
+  later = state.epochs(serial)
+  proof_only(
+    drives.no_total_fell(earlier, later) and drives.no_closed_epoch_changed(earlier, later)
+  )
+}
