@@ -42,3 +42,22 @@ pub fn queries_never_go_back(
     drives.no_total_fell(earlier, later) and drives.no_closed_epoch_changed(earlier, later)
   )
 }
+
+// A report that arrives again leaves the table exactly as it was, even with others in between. That
+// includes a drive's first report, and one that was refused.
+pub fn repeat_leaves_table_alone(
+  edit state: State,
+  report: Report,
+  between: [Report],
+  max_drives: Size,
+) -> ProofOnly<Bool> {
+  proved require state.is_valid()
+
+  claim result
+
+  _ = state.merge(report, max_drives)
+  _ = state.merge_all(between, max_drives)
+  spec after_once = state
+  outcome = state.merge(report, max_drives)
+  proof_only(identical(state, after_once) and not outcome.is_accepted())
+}

@@ -147,6 +147,9 @@ fn State.merge(edit self, report: Report, max_drives: Size) -> Outcome {
   }
 
   claim if result is :stale | :refused(:too_many_drives) { identical(self, old self) }
+  claim if before.is_valid() and before.has_dealt_with(report, max_drives) {
+    identical(self, before) and not result.is_accepted()
+  }
 
   // A secret is kept for good, and the first one is freshly drawn.
   claim if old @secret is not none { @secret == old @secret }

@@ -146,3 +146,16 @@ test "replaying every report leaves the table exactly as it was" (steps: Steps) 
   expect outcomes.all(outcome => outcome is :stale)
   expect state.drives.all().to_list() == before.drives.all().to_list()
 }
+
+test "a first report counts once, whether there's room for its drive or not" {
+  max_drives: Size = each(0, 1, 2)
+  report = Report { serial: "a", reading: reading(1, 7, 10) }
+  var state = State {}
+  outcomes = state.merge_all([report, report], max_drives)
+  if max_drives == 0 {
+    expect outcomes == [:refused(:too_many_drives), :refused(:too_many_drives)]
+    expect state.epochs("a").is_empty() and state.secret is none
+  } else {
+    expect outcomes == [:first_seen, :stale] and state.epochs("a") == [counters(10)]
+  }
+}
