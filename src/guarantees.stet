@@ -61,3 +61,31 @@ pub fn repeat_leaves_table_alone(
   outcome = state.merge(report, max_drives)
   proof_only(identical(state, after_once) and not outcome.is_accepted())
 }
+
+// The two tables have the same drives, though their secrets may differ. Two new tables do.
+spec fn are_alike(one: State, other: State) -> Bool {
+  one.is_valid()
+    and other.is_valid()
+    and one.drives.count_in(:all) == other.drives.count_in(:all)
+    and every serial: Serial { one.drive_of(serial) == other.drive_of(serial) }
+}
+
+// Collectors that differ only in their secrets stay that way, give each report the same outcome,
+// and find the same epochs for each query. Replies and the log are made from just those.
+pub fn secret_is_hidden(
+  edit one: State,
+  edit other: State,
+  report: Report,
+  asked: Serial,
+  max_drives: Size,
+) -> ProofOnly<Bool> fails nothing {
+  proved require are_alike(one, other)
+
+  claim result
+
+  outcome = one.merge(report, max_drives)
+  other_outcome = other.merge(report, max_drives)
+  epochs = one.epochs(asked)
+  other_epochs = other.epochs(asked)
+  proof_only(outcome == other_outcome and epochs == other_epochs and are_alike(one, other))
+}

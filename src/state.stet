@@ -82,7 +82,7 @@ spec fn State.drive_of(self, serial: Serial) -> Drive? {
 spec fn State.is_full(self, max_drives: Size) -> Bool { @drives.count_in(:all) >= max_drives }
 
 // Returns an empty list for a drive that has never reported.
-pub fn State.epochs(self, serial: Serial) -> List<Counters> {
+pub fn State.epochs(self, serial: Serial) -> List<Counters> uses nothing {
   claim result.size <= drives.max_epochs
   claim if @drive_of(serial) is some(drive) { result == drive.epochs() } else { result.is_empty() }
 
@@ -174,7 +174,8 @@ fn State.merge(edit self, report: Report, max_drives: Size) -> Outcome {
 }
 
 // Merges the reports in order, and returns an outcome for each.
-pub fn State.merge_all(edit self, reports: [Report], max_drives: Size) -> List<Outcome> {
+pub fn State.merge_all(edit self, reports: [Report], max_drives: Size) -> List<Outcome>
+    uses Random {
   spec was_valid = (old self).is_valid()
 
   claim @follows(old self)
