@@ -48,8 +48,33 @@ spec fn is_padded_serial(field: [u8]) -> Bool {
     and every byte in field[end..] { byte == 0 }
 }
 
+spec fn serial_field(serial: Serial) -> [u8] { serial.bytes + repeated_byte(0, 20 - serial.size) }
+
+spec fn has_counters_at(bytes: [u8], at: Int, counters: Counters) -> Bool {
+  bytes.be64(at) == some(counters.bytes_written)
+    and bytes.be64(at + 8) == some(counters.erase_cycles)
+    and bytes.be64(at + 16) == some(counters.reallocated_blocks)
+}
+
+// Whether each of the request's fields is what the datagram has at its offset.
+pub spec fn is_read_from(request: Request, bytes: [u8]) -> Bool {
+  is_well_formed(bytes) and match request {
+    :report(report) => bytes[5] == 1
+      and bytes[6..26] == serial_field(report.serial)
+      and bytes.be32(26) == some(report.reading.power_ons)
+      and bytes.be64(30) == some(report.reading.sequence)
+      and has_counters_at(bytes, 38, report.reading.counters)
+    :query(query) => bytes[5] == 2
+      and bytes[6..26] == serial_field(query.serial)
+      and bytes.be32(26) == some(query.id)
+      and bytes.be16(30) == some(query.skip)
+      and query.size == bytes.size
+  }
+}
+
 pub fn parse(bytes: [u8]) -> Request fails Malformed {
   claim succeeds == is_well_formed(bytes)
+  claim if succeeds { is_read_from(result, bytes) }
 
   // A reply is held to the size of the datagram that really arrived.
   claim if succeeds and result is :query(query) { query.size == bytes.size }
@@ -75,6 +100,7 @@ fn parse_serial(field: [u8]) -> Serial? {
   require field.size == max_serial_size
 
   claim (result is not none) == is_padded_serial(field)
+  claim if result is some(serial) { field == serial_field(serial) }
 
   end = field.find_or_end(0)
   if field[end..].any(byte => byte != 0) { return none }
@@ -99,11 +125,38 @@ fn parse_query(serial: Serial, bytes: [u8]) -> Query? {
   Query { serial, id: try bytes.be32(26), skip: try bytes.be16(30), size: bytes.size }
 }
 
+spec fn has_total_at(bytes: [u8], at: Int, total: Int) -> Bool {
+  bytes.be64(at) is some(high)
+    and bytes.be64(at + 8) is some(low)
+    and Int(high) * (1 << 64) + low == total
+}
+
+// Whether the first 82 bytes are the ones that README.md gives for a reply.
+spec fn starts_reply(bytes: [u8], query: Query, epochs: [Counters]) -> Bool {
+  bytes.size >= 82
+    and bytes[..4] == "WEAR".bytes
+    and bytes[4] == 1
+    and bytes[5] == 3
+    and bytes[6..26] == serial_field(query.serial)
+    and bytes.be32(26) == some(query.id)
+    and bytes.be16(30) == some(query.skip)
+    and (bytes.be16(32) is some(count) and count == epochs.size)
+    and has_total_at(bytes, 34, epochs.sum(epoch => epoch.bytes_written))
+    and has_total_at(bytes, 50, epochs.sum(epoch => epoch.erase_cycles))
+    and has_total_at(bytes, 66, epochs.sum(epoch => epoch.reallocated_blocks))
+}
+
 // `epochs` is all of the drive's, oldest first, and is empty if it has never reported.
 pub fn reply(query: Query, epochs: [Counters]) -> List<u8> {
   require epochs.size <= drives.max_epochs
 
   claim result.size <= query.size
+  claim starts_reply(result, query, epochs)
+
+  // It lists as many epochs as fit, after those that the query skips.
+  spec listed = max(0, min(epochs.size - query.skip, (query.size - 82) / 24))
+  claim result.size == 82 + 24 * listed
+  claim every i in 0..listed { has_counters_at(result, 82 + 24 * i, epochs[query.skip + i]) }
 
   var bytes = concat([magic, [version, reply_kind], query.serial])
   bytes.grow_to(header_size, 0)
@@ -119,6 +172,10 @@ pub fn reply(query: Query, epochs: [Counters]) -> List<u8> {
   room = (query.size - bare_reply_size) / epoch_size
   for at in Int(query.skip)..min(epochs.size, query.skip + room) {
     invariant bytes.size == bare_reply_size + (at - query.skip) * epoch_size
+    invariant starts_reply(bytes, query, epochs)
+    invariant every i in 0..at - query.skip {
+      has_counters_at(bytes, 82 + 24 * i, epochs[query.skip + i])
+    }
 
     bytes.put_be64(epochs[at].bytes_written)
     bytes.put_be64(epochs[at].erase_cycles)
@@ -130,6 +187,9 @@ pub fn reply(query: Query, epochs: [Counters]) -> List<u8> {
 
 fn put_be128(edit bytes: List<u8>, total: i128) {
   require total >= 0
+
+  claim bytes.size == old bytes.size + 16 and bytes[..old bytes.size] == old bytes
+  claim has_total_at(bytes, old bytes.size, total)
 
   bytes.put_be64(u64(total >> 64))
   bytes.put_be64(u64.wrap(total))
