@@ -8,8 +8,9 @@ import net
 import queue
 import tasks
 import server/rules
+import server/saved_state
 import ./drives { Outcome, Report }
-import ./state { database }
+import ./state { State, database }
 import ./warnings { Warnings }
 import ./wire
 
@@ -47,6 +48,16 @@ fn receive_until_stopped(socket: net.Socket, inbox: Inbox) -> Bool {
 
 // Returns true if it was canceled, and false if the socket failed.
 fn receive(socket: net.Socket, inbox: Inbox) -> Bool {
+  // A datagram has no effect, but on the log, unless it's parsed. Then it's queued with its sender.
+  claim never uses Udp except [Udp.receive, inbox]
+  claim never uses saved_state.Store except [inbox]
+  claim after wire.parse returned _ { queue.put<Arrival> called }
+  claim before Udp.receive(_, into, _) { into.is_empty() }
+  claim before queue.put<Arrival>(_, arrival) {
+    (last wire.parse returned request and arrival.request == request)
+      and (last Udp.receive returned :ok(_, sender) and arrival.sender == sender)
+  }
+
   var bytes = List<u8>(), rejections = Warnings()
   bytes.reserve(max_datagram_size + 1)  // Receiving is faster with room to spare.
   loop {
@@ -66,8 +77,30 @@ fn receive(socket: net.Socket, inbox: Inbox) -> Bool {
   }
 }
 
+spec fn reports_in(batch: [Arrival]) -> [Report] {
+  batch.filter_map(arrival => if arrival.request is :report(report) { some(report) } else { none })
+}
+
 // The reports go first, so that a query sees every report that arrived before it.
 fn handle_batch(socket: net.Socket, batch: [Arrival], max_drives: Size, edit refusals: Warnings) {
+  // All of the reports are saved, in order and each with its sender, before any query is answered.
+  spec reported = batch.filter(arrival => arrival.request is :report(_))
+  claim before save(to_save, from, limit, _) {
+    to_save == reports_in(batch)
+      and from == reported.map(arrival => arrival.sender)
+      and limit == max_drives
+  }
+
+  claim save.calls.size == if reported.is_empty() { 0 } else { 1 }
+  claim before answer(_, _, _) { reported.is_empty() or save returned _ }
+
+  // Each query gets one reply, which goes to its sender, and nothing else gets any.
+  spec asked = batch.filter(arrival => arrival.request is :query(_))
+  claim answer.calls.size == asked.size
+  claim before answer(_, asker, query) {
+    asked.get(answer.calls.size) == some(Arrival { sender: asker, request: :query(query) })
+  }
+
   var reports = List<Report>(), senders = List<net.Peer>()
   for arrival in batch {
     :report(report) = arrival.request else continue
@@ -84,6 +117,14 @@ fn handle_batch(socket: net.Socket, batch: [Arrival], max_drives: Size, edit ref
 
 // Reports that can't be saved are as good as lost on the way, and the next ones make up for them.
 fn save(reports: [Report], senders: [net.Peer], max_drives: Size, edit refusals: Warnings) {
+  require senders.size == reports.size
+
+  claim before State.merge_all(_, merged, limit) { merged == reports and limit == max_drives }
+  claim before log_outcome(_, report, sender, _) {
+    reports.get(log_outcome.calls.size) == some(report)
+      and senders.get(log_outcome.calls.size) == some(sender)
+  }
+
   outcomes = database.change(
     rules.no_caller(),
     (state, _) => state.merge_all(reports, max_drives),
@@ -118,6 +159,15 @@ fn from_field(sender: net.Peer) -> (LogLine, LogLine) {
 
 // A reply shows only what's on disk, so a crash can't take back a total that someone has seen.
 fn answer(socket: net.Socket, asker: net.Peer, query: wire.Query) {
+  claim Udp.reply.calls.size == 1
+  claim before Udp.reply(_, to, bytes) {
+    to == asker
+      and bytes.size <= query.size
+      and (last State.epochs(_, serial) returned epochs
+        and serial == query.serial
+        and bytes == wire.reply(query, epochs))
+  }
+
   // Any datagram can be lost, so the asker has to be ready to ask again.
   _ = Udp.reply(socket, asker, wire.reply(query, database.state().epochs(query.serial)))
 }

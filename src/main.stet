@@ -9,6 +9,10 @@ import server/saved_state
 import ./collector
 import ./state { database }
 
+// The only datagrams that are ever sent are answers to queries, and only reports change the table.
+claim never uses Udp except [net.listen_udp, Udp.receive, collector.answer]
+claim never uses saved_state.Database.change except [collector.save]
+
 data Options is cli.Cli {
   listen: net.Address,         // where to receive datagrams
   data: cli.File?,             // the folder that holds the table of drives (data by default)
