@@ -5,6 +5,7 @@ import server/scenarios {
   udp_connect_to, wait, write_bytes,
 }
 import ./drives { Counters, Reading }
+import ./model { Model }
 import ./samples {
   Answer, counters, query_bytes, read_reply, reading, report_bytes, total, with_byte,
 }
@@ -336,5 +337,59 @@ test "whatever fails during a rebuild, a total that was seen stays, and resendin
     power_loss()
     start([])
     expect ask("a").epochs == [counters(10), counters(5)]
+  })
+}
+
+// There are few of each, so that reports often tie, and one drive more than the table holds.
+type Name = a | b | c
+type Few = u8 where it < 4
+
+// A report's sequence number is `lag` behind the highest that it could have by then.
+data Sending { name: Name, lag: Few, power_ons: Few, counters: Counters }
+
+type Burst = List<Sending> where it.size <= 6
+type Bursts = List<(Burst, Bool)> where it.size <= 5
+
+test "replies and the log agree with a plain model, through batches and power failures" (
+  bursts: Bursts,
+) {
+  scenarios.run(main, settings: ["--listen", "127.0.0.1:8090", "--max-drives", "2"], () => {
+    var model = Model { max_drives: 2 }, lines = List<Text>(), sequence: u64 = 3
+    since = checkpoint()
+    for (burst, loses_power) in bursts {
+      set_disk_fault(:slow(1s), optional: true)  // So a burst's reports queue up.
+      for it in burst {
+        sequence += 1
+        sent = Reading {
+          sequence: sequence - it.lag,
+          power_ons: it.power_ons,
+          counters: it.counters,
+        }
+
+        report(it.name.name, sent)
+        if model.report(it.name.name, sent) is some(line) { lines.push(line) }
+      }
+
+      _ = ask("a")  // This waits for the disk.
+      set_disk_fault(:ok)
+      if loses_power {
+        power_loss()
+        start([])
+      }
+
+      for name in Name.all {
+        epochs = model.epochs(name.name)
+        expect ask(name.name) == Answer {
+          id: 0,
+          skip: 0,
+          epoch_count: u16(epochs.size),
+          lifetime: model.lifetime(name.name),
+          epochs,
+        }
+      }
+    }
+
+    logged = since.log_lines().filter(line => line.contains("serial="))
+    expect logged.map(line => copy line.cut_text(" from=").0) == lines
   })
 }

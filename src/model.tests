@@ -1,0 +1,53 @@
+// A plain collector, written from README.md and NOTES.md, for the real one to be compared with. It
+// has no secret, so nothing that agrees with it can give one away. It has no limit on epochs.
+import ./drives { Counters, Lifetime, Reading }
+
+// Each drive's epochs, and each epoch's readings, oldest first.
+pub data Model { max_drives: Size, histories: Map<Text, List<List<Reading>>> = Map() }
+
+// Returns the line that the report is logged with, if any, up to its sender.
+pub fn Model.report(edit self, serial: Str, sent: Reading) -> Text? {
+  if not @histories.has(serial) {
+    if @histories.size >= @max_drives {
+      return "warn: rejected a report reason=\"too_many_drives\" serial=\"{serial}\""
+    }
+
+    @histories[serial] = [[sent]]
+    return none
+  }
+
+  edit epochs = @histories.get(serial) else panic("it has reported")
+  if epochs.any(epoch => epoch.any(it => it.sequence >= sent.sequence)) { return none }
+
+  previous = epochs[epochs.size - 1].last() else panic("an epoch has a reading")
+  if (sent.power_ons, sent.counters.bytes_written)
+      >= (previous.power_ons, previous.counters.bytes_written) {
+    epochs[epochs.size - 1].push(sent)
+    return none
+  }
+
+  epochs.push([sent])
+  "info: opened an epoch serial=\"{serial}\" epoch={epochs.size}"
+}
+
+pub fn Model.epochs(self, serial: Str) -> List<Counters> {
+  epochs = @histories.get(serial) else return []
+  epochs.map(readings => Counters {
+    bytes_written: highest(readings.map(it => it.counters.bytes_written)),
+    erase_cycles: highest(readings.map(it => it.counters.erase_cycles)),
+    reallocated_blocks: highest(readings.map(it => it.counters.reallocated_blocks)),
+  })
+}
+
+fn highest(values: [u64]) -> u64 { values.max() else panic("an epoch has a reading") }
+
+pub fn Model.lifetime(self, serial: Str) -> Lifetime {
+  var total = Lifetime { bytes_written: 0, erase_cycles: 0, reallocated_blocks: 0 }
+  for epoch in @epochs(serial) {
+    total.bytes_written += epoch.bytes_written
+    total.erase_cycles += epoch.erase_cycles
+    total.reallocated_blocks += epoch.reallocated_blocks
+  }
+
+  total
+}
