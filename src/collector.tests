@@ -199,3 +199,9 @@ test "100,000 datagrams wait for the disk, no more, and a shutdown saves them" {
     expect database.state().epochs("a") == [counters(100_000)]
   }
 }
+
+// A change that's too large fails, and would take the whole batch with it.
+test "the largest batch, for drives with the most epochs, fits in one change" {
+  largest_row = 4_096  // 100 epochs of 24 bytes, and plenty more for their encoding.
+  expect max_batch_size * largest_row <= saved_state.Options {}.max_change_bytes
+}

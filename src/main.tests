@@ -1,7 +1,7 @@
 // These tests run the real main on a simulated network, disk and clock.
 import tasks
 import server/scenarios {
-  Checkpoint, checkpoint, power_loss, send_sigterm, set_disk_fault, start, stored_rows,
+  Checkpoint, checkpoint, power_loss, run_command, send_sigterm, set_disk_fault, start, stored_rows,
   udp_connect_to, wait, write_bytes,
 }
 import ./drives { Counters, Reading }
@@ -116,6 +116,15 @@ test "SIGTERM stops the server cleanly" {
     since = checkpoint()
     send_sigterm()
     expect since.exit_codes() == [0]
+  })
+}
+
+test "a second collector can't open the same table, and a bad option is refused" {
+  with_server(() => {
+    report("a", reading(1, 7, 10))
+    expect run_command("--listen 127.0.0.1:8091").exit_code == 3
+    expect run_command("--listen 127.0.0.1:8091 --data other --max-drives -1").exit_code == 2
+    expect ask("a").lifetime == total(10)
   })
 }
 

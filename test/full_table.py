@@ -13,6 +13,7 @@ DRIVES = 100_000  # the default limit
 EPOCHS = 100
 LARGEST_DATAGRAM = 65_507
 MOST = 2**64 - 1
+FOLDER = "drives"
 ADDRESS = ("127.0.0.1", int(os.environ["PORT"]))
 
 client = socket.socket(socket.AF_INET, socket.SOCK_DGRAM)
@@ -21,7 +22,7 @@ query_ids = itertools.count()
 
 
 def start():
-    command = [os.environ["PROGRAM"], "--listen", "%s:%d" % ADDRESS]
+    command = [os.environ["PROGRAM"], "--listen", "%s:%d" % ADDRESS, "--data", FOLDER]
     server = subprocess.Popen(command, stdout=subprocess.PIPE)
     assert server.stdout.readline().startswith(b"listening on")
     return server
@@ -63,6 +64,14 @@ def check():
     assert ask(f"SN-{DRIVES}") == ((0, 0, 0), []), "one drive too many was let in"
 
 
+def check_folder():
+    """The secret is saved with the table, so no other user may read it."""
+    assert os.listdir(FOLDER) and not os.path.exists("data")
+    for name in os.listdir(FOLDER):
+        assert os.stat(os.path.join(FOLDER, name)).st_mode & 0o077 == 0, name
+
+
+os.umask(0)
 server = start()
 try:
     fill()
@@ -75,5 +84,6 @@ try:
     check()
     server.terminate()
     assert server.wait(10) == 0
+    check_folder()
 finally:
     server.kill()
