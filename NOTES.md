@@ -14,6 +14,9 @@
 3. **Should reports be signed?** SPEC.md lets anyone send datagrams, so they aren't. Whoever knows a
    serial can inflate its totals or silence it with a huge sequence number, and anyone can fill the
    table with invented serials. None of that can lower a total.
+4. **Must the log have every new epoch, even across a crash?** An epoch is logged just after it's
+   saved. So its line is missing if the process dies in between, if a write that was reported as
+   failed reached the disk after all, or if nothing reads the log in time. A query still shows it.
 
 ## Rules that must always hold
 1. A drive's lifetime totals never go down, whatever order reports arrive in, even across a crash.
@@ -32,10 +35,11 @@
   has wear that its epoch missed. So is one from before the first report that was received.
 - Epochs are numbered from 1 in the log, and serials are case sensitive.
 - A full table rejects new drives and keeps following the ones that it has. Nothing is evicted. A
-  drive with 100 epochs has its reports rejected from its next rebuild on.
+  drive with 100 epochs has its reports rejected from its next rebuild on, even after a restart.
 - A query is answered after the reports that arrived before it are on disk. Reports that can't be
   saved, as on a full disk, are logged and dropped, and queries go on.
 - Up to 100,000 datagrams wait for the disk, and a shutdown handles those first. Beyond that, the
   system drops them.
+- If the socket fails, the collector handles the datagrams that it has received, and then exits.
 - Every new epoch is logged. Malformed datagrams get 10 lines a second after the first 100, and so
   do reports that are rejected or can't be saved. The next line says how many were left out.

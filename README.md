@@ -63,19 +63,39 @@ A **reply** lists as many epochs as fit, oldest first. The drive's last epoch is
 Anything but a report or a query is malformed.
 
 ## What's proved
-- No saved change lowers a lifetime total, drops a drive or alters a closed epoch, whatever the reports say and whatever their order. The store also checks this before each write.
-- Merging a reading into a drive again changes nothing, even with others in between. A reading whose sequence number isn't the highest yet changes nothing, so it's never taken for a rebuild.
-- A newer reading with a lower power-on count closes the open epoch and starts another with its own counters, unless the drive already has 100.
-- A report never touches a drive that's stored under another serial, even if their hashes are equal.
-- The parser accepts exactly the reports and queries above, and a reply is built no larger than its query.
-- Parsing, merging into a drive and building a reply can't panic.
+src/guarantees.stet has the rules that span several reports. The other claims are at the top of their functions.
 
-The proofs take the library's word for how the store keeps its rows.
+**The table**
+- From one query to the next, no lifetime total falls and no closed epoch changes, whatever the reports say and whatever their order. No saved change drops a drive.
+- A report that arrives again leaves the table exactly as it was, even with others in between. That includes a drive's first report and a rejected one, as long as `--max-drives` stays the same.
+- A report whose sequence number isn't above all of its drive's accepted ones changes nothing, so it's never taken for a rebuild.
+- A new drive is accepted exactly when the table has room. A known drive's newer report is always accepted, until the drive is rebuilt with all 100 epochs used. From then on, that drive never changes.
+- An accepted report opens an epoch with its own counters if its power-on count fell, or is the same and its bytes written fell. Otherwise each of the open epoch's totals becomes the higher of the two.
+- A query for an accepted report's serial finds an epoch with at least that report's counters, then and after any later reports.
+- A report never touches a drive that's stored under another serial, even if their hashes are equal.
+
+**The secret**
+- It's 16 bytes from the system's random source, and never changes once it's saved. A serial is placed by its SipHash-2-4 under that secret.
+- What becomes of a report, and which epochs a query finds, don't depend on it.
+
+**The datagrams**
+- The parser accepts exactly the reports and queries above, and reads each field from its offset.
+- A reply has the fields above, with exact totals and as many epochs as fit, and is never larger than its query.
+- Parsing, merging into a drive and building a reply can't panic.
+- A datagram is queued, with its sender, only if the parser accepts it. The task that receives it can't send anything or reach the table.
+- In each batch from that queue, the reports are handed to the store in order. Then each query gets one reply, sent to its sender and built from its serial's epochs. The program sends no other datagram.
+
+**Where the proofs stop.** They take the libraries' word for the store's rows, the queue, the socket, random bytes and SipHash. They're about the table as a value, and not about the disk. They say nothing of how long a report or a query takes, or of what that might give away about the secret.
+
+## What's checked at run time
+Before each write, the store also checks that no total has fallen, no closed epoch has changed and the secret is the same. It saves nothing if one has.
 
 ## What's only tested
-- That each field is read from and written to the right bytes, and that a query finds the right drive.
-- That a datagram which the parser rejects changes nothing and gets no reply.
+- That the parts add up to a working server. It's compared with a plain model, and the built program is run with a full table.
 - That a total which a reply has shown survives crashes, power failures and disk faults.
 - That no wear is counted twice in a simulated fleet whose reports are lost, repeated and delayed.
-- That serials crafted against one secret are spread out under another.
-- The limit on drives, the log and shutdown.
+- That serials crafted against one secret are spread out under another, and that only their owner can read the files that hold the secret.
+- That 100,000 datagrams can wait for the disk, and that a shutdown saves them.
+- That the collector carries on after a harmless error on its socket, and stops when the socket fails.
+- What the log says, and its rate limits.
+- The options, and the default limit on drives.
