@@ -70,7 +70,7 @@ src/guarantees.stet has the rules that span several reports. The other claims ar
 - A report that arrives again leaves the table exactly as it was, even with others in between. That includes a drive's first report and a rejected one, as long as `--max-drives` stays the same.
 - A report whose sequence number isn't above all of its drive's accepted ones changes nothing, so it's never taken for a rebuild.
 - A new drive is accepted exactly when the table has room. A known drive's newer report is always accepted, until the drive is rebuilt with all 100 epochs used. From then on, that drive never changes.
-- An accepted report opens an epoch with its own counters if its power-on count fell, or is the same and its bytes written fell. Otherwise each of the open epoch's totals becomes the higher of the two.
+- For a known drive, an accepted report opens an epoch with its own counters if its power-on count fell, or is the same and its bytes written fell. Otherwise each of the open epoch's totals becomes the higher of the two.
 - A query for an accepted report's serial finds an epoch with at least that report's counters, then and after any later reports.
 - A report never touches a drive that's stored under another serial, even if their hashes are equal.
 

@@ -10,7 +10,7 @@ import ./collector
 import ./state { database }
 
 // The only datagrams that are ever sent are answers to queries, and only reports change the table.
-claim never uses Udp except [net.listen_udp, Udp.receive, collector.answer]
+claim never uses network except [net.listen_udp, LocalPort, Udp.receive, collector.answer]
 claim never uses saved_state.Database.change except [collector.save]
 
 data Options is cli.Cli {
