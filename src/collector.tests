@@ -5,7 +5,7 @@ import system { FakeDisk, FakeEnv }
 import server/saved_state
 import ./drives { Lifetime }
 import ./fleet { Member, Step, is_at_most, play, serial_of }
-import ./samples { counters, reading, report_bytes, total }
+import ./samples { counters, query_bytes, reading, report_bytes, total }
 import ./state { State }
 
 // The highest totals that the table has had so far, for each Member.
@@ -197,6 +197,56 @@ test "100,000 datagrams wait for the disk, no more, and a shutdown saves them" {
 
     expect ending == some(true)
     expect database.state().epochs("a") == [counters(100_000)]
+  }
+}
+
+// A socket that's short of room to send. A reply waits for as many milliseconds as its query's id.
+data CloggedSocket {}
+
+CloggedSocket is Udp {
+  forward listen,
+    connect,
+    connect_public,
+    write,
+    write_all,
+    send,
+    send_public,
+    receive,
+    receive_now,
+    reply_all,
+    close
+
+  fn reply(self, socket: net.Socket, to: net.Peer, bytes: [u8]) -> Udp.reply {
+    id = bytes.be32(26) else panic("a reply has an id")
+    _ = tasks.sleep(Duration.from_ms(id))
+    Udp.reply(socket, to, bytes)
+  }
+}
+
+fn send_queries(client: net.Socket, count: Size, reply_takes: Duration) {
+  query = query_bytes("a", id: u32(reply_takes.ms()), size: 82)
+  for sent in 0..count {
+    if sent % 100 == 0 { _ = tasks.sleep(5ms) }  // The socket's own buffer is small.
+    expect Udp.write(client, query) is :sent
+  }
+}
+
+test "replies that can't be sent hold up neither a report nor a shutdown" {
+  with Udp = CloggedSocket {},
+      Signal = LateSignal {},
+      saved_state.Store = database.open_in("data") {
+    ending = serve_during(client => {
+      send_queries(client, 100, reply_takes: 1h)
+      _ = tasks.sleep(5ms)
+      send_wear(client, 10)
+      _ = tasks.sleep(1s)
+      expect database.state().epochs("a") == [counters(10)]
+
+      _ = tasks.sleep(8900ms)
+      send_queries(client, 100, reply_takes: 1h)  // These come just before the signal.
+    })
+
+    expect ending == some(true)
   }
 }
 
