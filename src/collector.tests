@@ -250,6 +250,26 @@ test "replies that can't be sent hold up neither a report nor a shutdown" {
   }
 }
 
+// Some queries, and then a report. Each of their replies takes 2^slowness milliseconds to send.
+data Rush { queries: u8, slowness: Slowness, pause_ms: u8 }
+
+type Slowness = Int where 0 <= it <= 15
+type Rushes = List<Rush> where it.size <= 8
+
+test "however long replies take, a report is saved within half a second" (rushes: Rushes) {
+  with Udp = CloggedSocket {}, saved_state.Store = database.open_in("data") {
+    _ = serve_during(client => {
+      for at, rush in rushes {
+        send_queries(client, rush.queries, reply_takes: 1ms * (1 << rush.slowness))
+        _ = tasks.sleep(Duration.from_ms(rush.pause_ms))
+        send_wear(client, u64(at))
+        _ = tasks.sleep(500ms)
+        expect database.state().epochs("a") == [counters(u64(at))]
+      }
+    })
+  }
+}
+
 // A change that's too large fails, and would take the whole batch with it.
 test "the largest batch, for drives with the most epochs, fits in one change" {
   largest_row = 4_096  // 100 epochs of 24 bytes, and plenty more for their encoding.
