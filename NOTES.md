@@ -38,8 +38,11 @@
   drive with 100 epochs has its reports rejected from its next rebuild on, even after a restart.
 - A query is answered after the reports that arrived before it are on disk. Reports that can't be
   saved, as on a full disk, are logged and dropped, and queries go on.
+- Datagrams are handled in batches of up to 4,096, whose replies get 250 ms in all. If the socket
+  can't send them in that time, the rest are dropped and that's logged, so reports don't wait longer.
 - Up to 100,000 datagrams wait for the disk, and a shutdown handles those first. Beyond that, the
   system drops them.
 - If the socket fails, the collector handles the datagrams that it has received, and then exits.
-- Every new epoch is logged. Malformed datagrams get 10 lines a second after the first 100, and so
-  do reports that are rejected or can't be saved. The next line says how many were left out.
+- Every new epoch is logged. Malformed datagrams get 10 lines a second after the first 100, and so do
+  rejected reports, failed saves and dropped replies between them. The next line says how many were
+  left out.

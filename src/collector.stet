@@ -18,6 +18,10 @@ const max_datagram_size = 65_535  // UDP can't carry more.
 const max_backlog = 100_000
 const max_batch_size = 4_096
 
+// For all of a batch's replies, since reports wait meanwhile. A full batch needs about a tenth of
+// this, unless the socket has no room to send.
+const max_reply_time = 250ms
+
 data Arrival { sender: net.Peer, request: wire.Request }
 
 type Inbox = concurrent fn(take queue.Request<Arrival>) -> queue.Response<Arrival>
@@ -92,14 +96,12 @@ fn handle_batch(socket: net.Socket, batch: [Arrival], max_drives: Size, edit ref
   }
 
   claim save.calls.size == if reported.is_empty() { 0 } else { 1 }
-  claim before answer(_, _, _) { reported.is_empty() or save returned _ }
-
-  // Each query gets one reply, which goes to its sender, and nothing else gets any.
-  spec asked = batch.filter(arrival => arrival.request is :query(_))
-  claim answer.calls.size == asked.size
-  claim before answer(_, asker, query) {
-    asked.get(answer.calls.size) == some(Arrival { sender: asker, request: :query(query) })
+  claim before answer_queries(_, answered) {
+    answered == batch and (reported.is_empty() or save returned _)
   }
+
+  claim answer_queries.calls.size == 1
+  claim never uses answer except [answer_queries]
 
   var reports = List<Report>(), senders = List<net.Peer>()
   for arrival in batch {
@@ -110,8 +112,8 @@ fn handle_batch(socket: net.Socket, batch: [Arrival], max_drives: Size, edit ref
 
   if not reports.is_empty() { save(reports, senders, max_drives, edit refusals) }
 
-  for arrival in batch {
-    if arrival.request is :query(query) { answer(socket, arrival.sender, query) }
+  if tasks.limit_waits(max_reply_time, () => answer_queries(socket, batch)) is :out_of_time {
+    refusals.log("couldn't send replies in time", [])
   }
 }
 
@@ -157,9 +159,33 @@ fn from_field(sender: net.Peer) -> (LogLine, LogLine) {
   ("from", if sender.endpoint() is some(endpoint) { "{endpoint}" } else { "a Unix socket" })
 }
 
+type Answering = done | out_of_time
+
+fn answer_queries(socket: net.Socket, batch: [Arrival]) -> Answering {
+  // Until time runs out, each query gets one reply, sent to its sender. Nothing else gets any.
+  spec asked = batch.filter(arrival => arrival.request is :query(_))
+  claim if result is :done {
+    answer.calls.size == asked.size
+  } else {
+    last answer returned :out_of_time
+  }
+
+  claim before answer(_, asker, query) {
+    asked.get(answer.calls.size) == some(Arrival { sender: asker, request: :query(query) })
+  }
+
+  for arrival in batch {
+    :query(query) = arrival.request else continue
+    if answer(socket, arrival.sender, query) is :out_of_time { return :out_of_time }
+  }
+
+  :done
+}
+
 // A reply shows only what's on disk, so a crash can't take back a total that someone has seen.
-fn answer(socket: net.Socket, asker: net.Peer, query: wire.Query) {
+fn answer(socket: net.Socket, asker: net.Peer, query: wire.Query) -> Answering {
   claim Udp.reply.calls.size == 1
+  claim (result is :out_of_time) == (last Udp.reply returned :timed_out | :canceled)
   claim before Udp.reply(_, to, bytes) {
     to == asker
       and bytes.size <= query.size
@@ -169,5 +195,6 @@ fn answer(socket: net.Socket, asker: net.Peer, query: wire.Query) {
   }
 
   // Any datagram can be lost, so the asker has to be ready to ask again.
-  _ = Udp.reply(socket, asker, wire.reply(query, database.state().epochs(query.serial)))
+  sending = Udp.reply(socket, asker, wire.reply(query, database.state().epochs(query.serial)))
+  if sending is :timed_out | :canceled { :out_of_time } else { :done }
 }

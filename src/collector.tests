@@ -1,7 +1,7 @@
 // These tests run the collector on a simulated network and disk, and watch its table meanwhile.
 import fake_net
 import sim
-import system { FakeDisk, FakeEnv }
+import system { FakeDisk, FakeEnv, FakeLog }
 import server/saved_state
 import ./drives { Lifetime }
 import ./fleet { Member, Step, is_at_most, play, serial_of }
@@ -247,6 +247,33 @@ test "replies that can't be sent hold up neither a report nor a shutdown" {
     })
 
     expect ending == some(true)
+  }
+}
+
+fn count_replies(client: net.Socket) -> Int {
+  var count = 0, bytes = List<u8>()
+  while tasks.limit_waits(1s, () => Udp.receive(client, edit bytes, 82)) is :ok(_, _) { count += 1 }
+
+  count
+}
+
+test "replies may wait a little, and those that run out of time are dropped and logged" {
+  (reply_takes, replies, lines) = each((20ms, 10, 0), (100ms, 2, 1), (1h, 0, 1))
+  with Udp = CloggedSocket {},
+      Disk = SlowDisk {},
+      Log = FakeLog {},
+      saved_state.Store = database.open_in("data") {
+    _ = serve_during(client => {
+      send_wear(client, 10)  // The queries queue up behind this, and make one batch.
+      send_queries(client, 10, reply_takes)
+      _ = tasks.sleep(21s)
+      expect count_replies(client) == replies
+
+      send_queries(client, 1, reply_takes: 0s)
+      expect count_replies(client) == 1
+    })
+
+    expect Log.lines.count(line => line == "warn: couldn't send replies in time") == lines
   }
 }
 
