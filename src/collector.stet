@@ -52,19 +52,29 @@ fn receive_until_stopped(socket: net.Socket, inbox: Inbox) -> Bool {
 
 // Returns true if it was canceled, and false if the socket failed.
 fn receive(socket: net.Socket, inbox: Inbox) -> Bool {
-  // A datagram has no effect, but on the log, unless it's parsed. Then it's queued with its sender.
+  // Each datagram is given to the parser once, whole and by itself, whatever size UDP allows.
+  claim before Udp.receive(_, into, max_bytes) { into.is_empty() and max_bytes >= 65_535 }
+  claim after Udp.receive returned :ok(_, _) { wire.parse called }
+  claim before wire.parse(parsed) {
+    wire.parse.calls.size < Udp.receive.calls.size
+      and (last Udp.receive(_, received, _) returned :ok(_, _) and parsed == received)
+  }
+
+  // It has no effect, but on the log, unless it's accepted. Then it's queued once, with its sender.
   claim never uses Udp except [Udp.receive, inbox]
   claim never uses saved_state.Store except [inbox]
   claim after wire.parse returned _ { queue.put<Arrival> called }
-  claim before Udp.receive(_, into, _) { into.is_empty() }
   claim before queue.put<Arrival>(_, arrival) {
-    (last wire.parse returned request and arrival.request == request)
+    queue.put<Arrival>.calls.size < wire.parse.calls.size
+      and (last wire.parse returned request and arrival.request == request)
       and (last Udp.receive returned :ok(_, sender) and arrival.sender == sender)
   }
 
   var bytes = List<u8>(), rejections = Warnings()
   bytes.reserve(max_datagram_size + 1)  // Receiving is faster with room to spare.
   loop {
+    invariant queue.put<Arrival>.calls.size <= wire.parse.calls.size <= Udp.receive.calls.size
+
     bytes.clear()
     match Udp.receive(socket, edit bytes, max_datagram_size) {
       :ok(_, sender) => {

@@ -65,6 +65,7 @@ test "a malformed datagram changes nothing and gets no reply" {
       with_byte(newer, 25, 'x'),
       query_bytes("a", size: 81),
       with_byte(query_bytes("a"), 1199, 1),
+      with_byte(query_bytes("a", size: 60_000), 59_999, 1),
       send("operator", query_bytes("a")),
     ]
     for bytes in malformed { expect send("stranger", bytes, 5s).is_empty() }
