@@ -32,12 +32,7 @@ pub fn serve(socket: net.Socket, max_drives: Size) -> Bool {
   (was_told_to_stop, _) = queue.Queue<Arrival>.new(max_backlog).with_handle(
     inbox => tasks.all(
       () => receive_until_stopped(socket, inbox),
-      () => {
-        var refusals = Warnings()
-        while queue.pop_many(inbox, max_batch_size) is :ok(batch) {
-          handle_batch(socket, batch, max_drives, edit refusals)
-        }
-      },
+      () => handle_until_closed(socket, inbox, max_drives),
     )
   )
   was_told_to_stop
@@ -91,6 +86,27 @@ fn receive(socket: net.Socket, inbox: Inbox) -> Bool {
   }
 }
 
+fn handle_until_closed(socket: net.Socket, inbox: Inbox, max_drives: Size) {
+  // Each batch is handled once, as it came from the queue, until that's closed or this is canceled.
+  claim last queue.pop_many<Arrival> returned :done | :not_yet
+  claim before queue.pop_many<Arrival>(_, _) {
+    handle_batch.calls.size == queue.pop_many<Arrival>.calls.size
+  }
+
+  claim before handle_batch(_, handled, limit, _) {
+    handle_batch.calls.size < queue.pop_many<Arrival>.calls.size
+      and (last queue.pop_many<Arrival> returned :ok(popped) and handled == popped)
+      and limit == max_drives
+  }
+
+  var refusals = Warnings()
+  while queue.pop_many(inbox, max_batch_size) is :ok(batch) {
+    invariant handle_batch.calls.size == queue.pop_many<Arrival>.calls.size
+
+    handle_batch(socket, batch, max_drives, edit refusals)
+  }
+}
+
 spec fn reports_in(batch: [Arrival]) -> [Report] {
   batch.filter_map(arrival => if arrival.request is :report(report) { some(report) } else { none })
 }
@@ -111,7 +127,6 @@ fn handle_batch(socket: net.Socket, batch: [Arrival], max_drives: Size, edit ref
   }
 
   claim answer_queries.calls.size == 1
-  claim never uses answer except [answer_queries]
 
   var reports = List<Report>(), senders = List<net.Peer>()
   for arrival in batch {
@@ -194,6 +209,7 @@ fn answer_queries(socket: net.Socket, batch: [Arrival]) -> Answering {
 
 // A reply shows only what's on disk, so a crash can't take back a total that someone has seen.
 fn answer(socket: net.Socket, asker: net.Peer, query: wire.Query) -> Answering {
+  claim never uses network except [Udp.reply]
   claim Udp.reply.calls.size == 1
   claim (result is :out_of_time) == (last Udp.reply returned :timed_out | :canceled)
   claim before Udp.reply(_, to, bytes) {

@@ -13,6 +13,12 @@ import ./state { database }
 claim never uses network except [net.listen_udp, LocalPort, Udp.receive, collector.answer]
 claim never uses saved_state.Database.change except [collector.save]
 
+// Each of those is only reached by way of the function whose claims say how it's called.
+claim never uses collector.answer except [collector.answer_queries]
+claim never uses collector.answer_queries except [collector.handle_batch]
+claim never uses collector.save except [collector.handle_batch]
+claim never uses collector.handle_batch except [collector.handle_until_closed]
+
 data Options is cli.Cli {
   listen: net.Address,         // where to receive datagrams
   data: cli.File?,             // the folder that holds the table of drives (data by default)
