@@ -83,7 +83,7 @@ src/guarantees.stet has the rules that span several reports. The other claims ar
 - A reply has the fields above, with exact totals and as many epochs as fit, and is never larger than its query.
 - Parsing, merging into a drive and building a reply can't panic.
 - Each datagram that's received goes to the parser whole. It's queued, once and with its sender, only if the parser accepts it. The task that receives it can't send anything or reach the table.
-- Each batch that's taken from that queue is handled once. Its reports are handed to the store in order. Then, until the socket runs out of time, each query gets one reply, sent to its sender and built from its serial's epochs. The program sends no other datagram.
+- Each batch that's taken from that queue is handled once. Its reports are handed to the store in order. Then, until the socket runs out of time, each query gets one reply, sent to its sender and built from its serial's epochs in the saved table. The program sends no other datagram.
 
 **Where the proofs stop.** They take the libraries' word for the store's rows, the queue, the socket, random bytes and SipHash. They're about the table as a value, and not about the disk. They say nothing of how long a report or a query takes, or of what that might give away about the secret.
 

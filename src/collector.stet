@@ -146,16 +146,21 @@ fn handle_batch(socket: net.Socket, batch: [Arrival], max_drives: Size, edit ref
 fn save(reports: [Report], senders: [net.Peer], max_drives: Size, edit refusals: Warnings) {
   require senders.size == reports.size
 
+  claim saved_state.Database.change.calls.size == 1
   claim before State.merge_all(_, merged, limit) { merged == reports and limit == max_drives }
   claim before log_outcome(_, report, sender, _) {
     reports.get(log_outcome.calls.size) == some(report)
       and senders.get(log_outcome.calls.size) == some(sender)
   }
 
-  outcomes = database.change(
-    rules.no_caller(),
-    (state, _) => state.merge_all(reports, max_drives),
-  ) catch e {
+  outcomes = database.change(rules.no_caller(), (state, _) => {
+    // What the store gets back is the table that the reports were merged into.
+    claim any State.merge_all(merged, _, _) returned each_outcome {
+      identical(merged, state) and each_outcome == result
+    }
+
+    state.merge_all(reports, max_drives)
+  }) catch e {
     return refusals.log("couldn't save reports", [("count", "{reports.size}"), ("error", "{e}")])
   }
 
@@ -215,7 +220,9 @@ fn answer(socket: net.Socket, asker: net.Peer, query: wire.Query) -> Answering {
   claim before Udp.reply(_, to, bytes) {
     to == asker
       and bytes.size <= query.size
-      and (last State.epochs(_, serial) returned epochs
+      and (last State.epochs(searched, serial) returned epochs
+        and (last saved_state.Database<State>.state returned saved
+          and identical(searched, saved.value))
         and serial == query.serial
         and bytes == wire.reply(query, epochs))
   }
