@@ -97,6 +97,6 @@ Before each write, the store also checks that no total has fallen, no closed epo
 - That serials crafted against one secret are spread out under another, and that only their owner can read the files that hold the secret.
 - That 100,000 datagrams can wait for the disk, and that a shutdown saves them.
 - That replies which are slow to send, or can't be sent, don't hold up reports or a shutdown.
-- That the collector carries on after a harmless error on its socket, and stops when the socket fails.
+- That the collector carries on after a harmless error on its socket, and exits with 1 when the socket fails.
 - What the log says, and its rate limits.
 - The options, and the default limit on drives.

@@ -120,6 +120,40 @@ test "SIGTERM stops the server cleanly" {
   })
 }
 
+// A socket that fails a second after the collector starts to read it.
+data FailingSocket {}
+
+FailingSocket is Udp {
+  forward listen,
+    connect,
+    connect_public,
+    write,
+    write_all,
+    send,
+    send_public,
+    receive_now,
+    reply,
+    reply_all,
+    close
+
+  fn receive(self, _socket: net.Socket, edit _into: List<u8>, _max_bytes: Int) -> Udp.receive {
+    _ = tasks.sleep(1s)
+    :closed
+  }
+}
+
+fn main_with_failing_socket() -> u8 {
+  with Udp = FailingSocket {} { main() }
+}
+
+test "a socket that fails ends the collector with an error, so that it can be restarted" {
+  scenarios.run(main_with_failing_socket, settings: ["--listen", "127.0.0.1:8090"], () => {
+    since = checkpoint()
+    wait(2s)
+    expect since.exit_codes() == [1] and since.was_logged("the socket failed")
+  })
+}
+
 test "a second collector can't open the same table, and a bad option is refused" {
   with_server(() => {
     report("a", reading(1, 7, 10))
