@@ -4,7 +4,9 @@ A UDP server that merges the wear counters that storage drives report, and answe
     stet build
     tmp/main --listen 127.0.0.1:9125 --data data
 
-The table is saved in the `--data` folder. It holds 100,000 drives unless you set `--max-drives`, each with up to 100 epochs, and then takes about 340 MB of memory. Rejected datagrams and new epochs are logged on standard error. Senders aren't authenticated, so see the open questions in NOTES.md before you deploy it.
+The table is saved in the `--data` folder. It holds 100,000 drives unless you set `--max-drives`, each with up to 100 epochs. Allow 600 MB of memory and 3 GB of disk for that many, since any sender can fill it. It then uses up to about 400 MB, and the store stops adding data once three quarters of its memory is in use.
+
+Rejected datagrams and new epochs are logged on standard error. Senders aren't authenticated, so see the open questions in NOTES.md before you deploy it.
 
 This sends a report from before a rebuild and one from after it, and prints `2 epochs, 5300 bytes written`:
 
