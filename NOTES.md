@@ -5,15 +5,24 @@
    too, a late report from a drive's first power-on would look exactly like a rebuild, and a
    duplicate could count the same wear twice. So the datagram requires a sequence number that only
    rises, rebuilds included. It has 64 bits, so firmware can use a clock. A drive that starts its
-   sequence over is ignored until it passes its old number.
+   sequence over is ignored until it passes its old number, and nothing is logged. If firmware can't
+   keep the number, the datagram needs a count of rebuilds instead.
 2. **What about a rebuild that doesn't lower the power-on count?** A drive that was powered on only
    once starts over at the same count. So a newer report also opens an epoch if its count is the
    same and its bytes written fell. If the count rose, a fall is taken for counters lost in a power
-   cut, since a false epoch would double the drive's wear for good. So a rebuild is missed if no
-   report arrives until the count has passed its old value.
+   cut, since a false epoch would double the drive's wear for good. Each guess can be wrong:
+   - A rebuild is missed if the first report to arrive after it has a count above the old one, even
+     if the others come later. Reports of 5,000 bytes at count 1, 10 at count 1 and 30 at count 2
+     give a lifetime of 5,030, but with the last two swapped they give 5,000.
+   - Bytes that fall at the same count open an epoch, however high the count or small the fall. So
+     firmware that reports 5,000 bytes and then 4,999, both at count 40, gets a lifetime of 9,999.
+     Going by the count alone would prevent that, and miss every rebuild at the same count.
+
+   A count of rebuilds in the datagram would settle both.
 3. **Should reports be signed?** SPEC.md lets anyone send datagrams, so they aren't. Whoever knows a
-   serial can inflate its totals or silence it with a huge sequence number, and anyone can fill the
-   table with invented serials. None of that can lower a total.
+   serial can inflate its totals, or silence it for good with a huge sequence number or by using up
+   its 100 epochs. Anyone can fill the table with invented serials, whose epochs add 700 MB to the
+   log. None of that can lower a total, but only a new data folder undoes it.
 4. **Must the log have every new epoch, even across a crash?** An epoch is logged just after it's
    saved. So its line is missing if the process dies in between, if a write that was reported as
    failed reached the disk after all, or if nothing reads the log in time. A query still shows it.
