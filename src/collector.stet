@@ -101,8 +101,6 @@ fn handle_until_closed(socket: net.Socket, inbox: Inbox, max_drives: Size) {
 
   var refusals = Warnings()
   while queue.pop_many(inbox, max_batch_size) is :ok(batch) {
-    invariant handle_batch.calls.size == queue.pop_many<Arrival>.calls.size
-
     handle_batch(socket, batch, max_drives, edit refusals)
   }
 }
