@@ -85,7 +85,7 @@ src/guarantees.stet has the rules that span several reports. The other claims ar
 - A reply has the fields above, with exact totals and as many epochs as fit, and is never larger than its query.
 - Parsing, merging into a drive and building a reply can't panic.
 - Each datagram that's received goes to the parser whole. It's queued, once and with its sender, only if the parser accepts it. The task that receives it can't send anything or reach the table.
-- Each batch that's taken from that queue is handled once. Its reports are handed to the store in order. Then, until the socket runs out of time, each query gets one reply, sent to its sender and built from its serial's epochs in the saved table. The program sends no other datagram.
+- Each batch that's taken from that queue is handled once. Its reports are handed to the store in order. Then, until the time for its replies runs out, each query gets one reply, sent to its sender and built from its serial's epochs in the saved table. The program sends no other datagram.
 
 **Where the proofs stop.** They take the libraries' word for the store's rows, the queue, the socket, random bytes and SipHash. They're about the table as a value, and not about the disk. They say nothing of how long a report or a query takes, or of what that might give away about the secret.
 
@@ -98,7 +98,7 @@ Before each write, the store also checks that no total has fallen, no closed epo
 - That no wear is counted twice in a simulated fleet whose reports are lost, repeated and delayed.
 - That serials crafted against one secret are spread out under another, and that only their owner can read the files that hold the secret.
 - That 100,000 datagrams can wait for the disk, and that a shutdown saves them.
-- That replies which are slow to send, or can't be sent, don't hold up reports or a shutdown.
+- That a batch's replies get enough time, and that slow ones only briefly hold up a report or a shutdown.
 - That the collector carries on after a harmless error on its socket, and exits with 1 when the socket fails.
 - What the log says, and its rate limits.
 - The options, and the default limit on drives.
