@@ -7,7 +7,7 @@ import server/scenarios {
 import ./drives { Counters, Reading }
 import ./model { Model }
 import ./samples {
-  Answer, counters, query_bytes, read_reply, reading, report_bytes, total, with_byte,
+  Answer, counters, only_bytes, query_bytes, read_reply, reading, report_bytes, total, with_byte,
 }
 
 with scenarios
@@ -229,6 +229,80 @@ test "a new epoch is logged once, and ordinary reports aren't logged" {
   })
 }
 
+// Each report is a power-on count, a sequence number and the bytes written.
+fn report_each(serial: Str, reports: [(u32, u64, u64)]) {
+  for (power_ons, sequence, bytes) in reports {
+    report(serial, Reading { sequence, power_ons, counters: only_bytes(bytes) })
+  }
+}
+
+fn bytes_by_epoch(serial: Str) -> List<u64> { ask(serial).epochs.map(it => it.bytes_written) }
+
+// The log's lines about drives, up to their senders.
+fn drive_lines(since: Checkpoint) -> List<Text> {
+  logged = since.log_lines().filter(line => line.contains("serial="))
+  logged.map(line => copy line.cut_text(" from=").0)
+}
+
+test "a small slip in a drive's counters opens no epoch" {
+  with_server(() => {
+    worn = Counters { bytes_written: 5000, erase_cycles: 12, reallocated_blocks: 3 }
+    report("SLIP", Reading { sequence: 1, power_ons: 40, counters: worn })
+    since = checkpoint()
+    report_each("SLIP", [(40, 2, 4999)])
+    expect ask("SLIP").epochs == [worn]
+
+    more_worn = Counters { bytes_written: 5100, erase_cycles: 13, reallocated_blocks: 3 }
+    report("SLIP", Reading { sequence: 3, power_ons: 40, counters: more_worn })
+    expect ask("SLIP").epochs == [more_worn]
+    expect since.log_lines().is_empty()
+  })
+}
+
+test "bytes written show a rebuild once they're below half of the open epoch's" {
+  with_server(() => {
+    report_each("ODD", [(7, 1, 5001), (7, 2, 2501)])
+    expect bytes_by_epoch("ODD") == [5001]
+    report_each("ODD", [(7, 3, 2500)])
+    expect bytes_by_epoch("ODD") == [5001, 2500]
+
+    report_each("EVEN", [(7, 1, 5000), (8, 2, 2500)])
+    expect bytes_by_epoch("EVEN") == [5000]
+
+    report_each("IDLE", [(1, 1, 0), (1, 2, 0)])
+    expect bytes_by_epoch("IDLE") == [0]
+  })
+}
+
+test "half of the most bytes that a report can give is worked out exactly" {
+  with_server(() => {
+    most = u64.max_value()
+    half: u64 = 1 << 63
+    report_each("HUGE", [(1, 1, most), (1, 2, half)])
+    expect bytes_by_epoch("HUGE") == [most]
+
+    report_each("HUGE", [(1, 3, half - 1)])
+    expect bytes_by_epoch("HUGE") == [most, half - 1]
+    expect ask("HUGE").lifetime.bytes_written == (i128(1) << 64) + (i128(1) << 63) - 2
+  })
+}
+
+test "a slip doesn't shut out a drive that's in its last epoch, though a rebuild does" {
+  with_server(() => {
+    for n in 1..=100 { report_each("FULL", [(u32(101 - n), u64(n), 5000)]) }
+    expect ask("FULL").epoch_count == 100 and ask("FULL").lifetime.bytes_written == 500_000
+
+    since = checkpoint()
+    report_each("FULL", [(1, 101, 4999), (1, 102, 5100)])
+    expect ask("FULL").lifetime.bytes_written == 500_100 and drive_lines(since).is_empty()
+
+    report_each("FULL", [(2, 103, 100), (2, 104, 9000)])
+    rejected = `warn: rejected a report reason="too_many_epochs" serial="FULL"`
+    expect ask("FULL").lifetime.bytes_written == 500_100
+    expect drive_lines(since) == [rejected, rejected]
+  })
+}
+
 test "a rebuild past the last epoch is logged, and the totals stay" {
   with_server(() => {
     since = checkpoint()
@@ -433,7 +507,6 @@ test "replies and the log agree with a plain model, through batches and power fa
       }
     }
 
-    logged = since.log_lines().filter(line => line.contains("serial="))
-    expect logged.map(line => copy line.cut_text(" from=").0) == lines
+    expect drive_lines(since) == lines
   })
 }

@@ -16,6 +16,11 @@ pub fn reading(sequence: u64, power_ons: u32, wear: u64) -> Reading {
   Reading { sequence, power_ons, counters: counters(wear) }
 }
 
+// Counters with no erase cycles and no reallocated blocks.
+pub fn only_bytes(bytes_written: u64) -> Counters {
+  Counters { bytes_written, erase_cycles: 0, reallocated_blocks: 0 }
+}
+
 fn header(kind: u8, serial: Str) -> List<u8> {
   var bytes = concat(["WEAR", [1, kind], serial])
   bytes.grow_to(26, 0)
