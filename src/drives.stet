@@ -129,6 +129,11 @@ pub fn Drive.merge(edit self, reading: Reading) -> Outcome {
       and number == @epochs().size
   }
 
+  // A slip in a counter never counts a drive's wear twice, or shuts the drive out.
+  claim if reading.goes_on_from(before.newest.power_ons, before.open_epoch.bytes_written) {
+    @closed_epochs == before.closed_epochs and @is_past_last_epoch == before.is_past_last_epoch
+  }
+
   // A drive whose power-on count rose, or that's just gone on writing, stays in its epoch.
   spec has_gone_on = reading.power_ons == before.newest.power_ons
     and reading.counters.bytes_written >= before.newest.counters.bytes_written
@@ -194,6 +199,47 @@ fn highest(a: Counters, b: Counters) -> Counters {
     erase_cycles: max(a.erase_cycles, b.erase_cycles),
     reallocated_blocks: max(a.reallocated_blocks, b.reallocated_blocks),
   }
+}
+
+// The power-on count hasn't fallen, and at least half of those bytes are still counted.
+spec fn Reading.goes_on_from(self, power_ons: u32, bytes_written: u64) -> Bool {
+  @power_ons >= power_ons and 2 * @counters.bytes_written >= bytes_written
+}
+
+// However often a drive's counters slip, and however its readings are delayed, repeated or lost, it
+// stays in its epoch and is never shut out, as long as each reading goes on from those before it.
+pub fn slips_open_no_epoch(take drive: Drive, readings: [Reading]) -> Bool {
+  proved require every later in readings {
+    if later.sequence > drive.newest.sequence {
+      later.goes_on_from(drive.newest.power_ons, drive.open_epoch.bytes_written)
+    }
+  }
+
+  proved require every earlier in readings {
+    every later in readings {
+      if later.sequence > earlier.sequence {
+        later.goes_on_from(earlier.power_ons, earlier.counters.bytes_written)
+      }
+    }
+  }
+
+  claim result
+
+  before = copy drive
+  for reading in readings {
+    invariant drive.closed_epochs == before.closed_epochs
+    invariant drive.is_past_last_epoch == before.is_past_last_epoch
+    invariant every later in readings {
+      if later.sequence > drive.newest.sequence {
+        later.goes_on_from(drive.newest.power_ons, drive.open_epoch.bytes_written)
+      }
+    }
+
+    _ = drive.merge(reading)
+  }
+
+  drive.closed_epochs == before.closed_epochs
+    and drive.is_past_last_epoch == before.is_past_last_epoch
 }
 
 // Merging a reading again changes nothing, even if any others were merged in between.
