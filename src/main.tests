@@ -259,6 +259,30 @@ test "a small slip in a drive's counters opens no epoch" {
   })
 }
 
+test "a rebuild is found whether its first report comes in order, late or never" {
+  with_server(() => {
+    since = checkpoint()
+    report_each("IN-ORDER", [(1, 1, 5000), (1, 2, 10), (2, 3, 30)])
+    report_each("SWAPPED", [(1, 1, 5000), (2, 3, 30), (1, 2, 10)])
+    report_each("LOST", [(1, 1, 5000), (2, 3, 30)])
+
+    serials = ["IN-ORDER", "SWAPPED", "LOST"]
+    for serial in serials {
+      expect bytes_by_epoch(serial) == [5000, 30] and ask(serial).lifetime.bytes_written == 5030
+    }
+
+    expect drive_lines(since)
+      == serials.map(serial => "info: opened an epoch serial=\"{serial}\" epoch=2")
+  })
+}
+
+test "a power-on count that fell shows a rebuild, even with more bytes written" {
+  with_server(() => {
+    report_each("COUNT", [(40, 1, 5000), (39, 2, 6000)])
+    expect bytes_by_epoch("COUNT") == [5000, 6000] and ask("COUNT").lifetime.bytes_written == 11_000
+  })
+}
+
 test "bytes written show a rebuild once they're below half of the open epoch's" {
   with_server(() => {
     report_each("ODD", [(7, 1, 5001), (7, 2, 2501)])
