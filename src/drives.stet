@@ -134,6 +134,11 @@ pub fn Drive.merge(edit self, reading: Reading) -> Outcome {
     @closed_epochs == before.closed_epochs and @is_past_last_epoch == before.is_past_last_epoch
   }
 
+  // A rebuilt drive never looks idle behind an old total that's more than twice its own.
+  claim if result.is_accepted() {
+    @open_epoch.bytes_written <= 2 * reading.counters.bytes_written
+  }
+
   // A drive whose power-on count rose, or that's just gone on writing, stays in its epoch.
   spec has_gone_on = reading.power_ons == before.newest.power_ons
     and reading.counters.bytes_written >= before.newest.counters.bytes_written
@@ -240,6 +245,20 @@ pub fn slips_open_no_epoch(take drive: Drive, readings: [Reading]) -> Bool {
 
   drive.closed_epochs == before.closed_epochs
     and drive.is_past_last_epoch == before.is_past_last_epoch
+}
+
+// Two readings from soon after a rebuild give one new epoch, whatever their power-on counts have
+// reached, and whether the first comes before the second, after it or never.
+pub proof fn rebuild_is_found_in_any_order(drive: Drive, first: Reading, second: Reading) {
+  require drive.epochs().size < max_epochs
+  require drive.newest.sequence < first.sequence < second.sequence
+  require second.power_ons >= first.power_ons and second.counters.is_at_least(first.counters)
+  require 2 * second.counters.bytes_written < drive.open_epoch.bytes_written
+
+  spec epochs = drive.epochs() + [second.counters]
+  claim drive.merged(first).0.merged(second).0.epochs() == epochs
+  claim drive.merged(second).0.merged(first).0.epochs() == epochs
+  claim drive.merged(second).0.epochs() == epochs
 }
 
 // Merging a reading again changes nothing, even if any others were merged in between.
