@@ -7,23 +7,11 @@
    rises, rebuilds included. It has 64 bits, so firmware can use a clock. A drive that starts its
    sequence over is ignored until it passes its old number, and nothing is logged. If firmware can't
    keep the number, the datagram needs a count of rebuilds instead.
-2. **What about a rebuild that doesn't lower the power-on count?** A drive that was powered on only
-   once starts over at the same count. So a newer report also opens an epoch if its count is the
-   same and its bytes written fell. If the count rose, a fall is taken for counters lost in a power
-   cut, since a false epoch would double the drive's wear for good. Each guess can be wrong:
-   - A rebuild is missed if the first report to arrive after it has a count above the old one, even
-     if the others come later. Reports of 5,000 bytes at count 1, 10 at count 1 and 30 at count 2
-     give a lifetime of 5,030, but with the last two swapped they give 5,000.
-   - Bytes that fall at the same count open an epoch, however high the count or small the fall. So
-     firmware that reports 5,000 bytes and then 4,999, both at count 40, gets a lifetime of 9,999.
-     Going by the count alone would prevent that, and miss every rebuild at the same count.
-
-   A count of rebuilds in the datagram would settle both.
-3. **Should reports be signed?** SPEC.md lets anyone send datagrams, so they aren't. Whoever knows a
+2. **Should reports be signed?** SPEC.md lets anyone send datagrams, so they aren't. Whoever knows a
    serial can inflate its totals, or silence it for good with a huge sequence number or by using up
    its 100 epochs. Anyone can fill the table with invented serials, whose epochs add 700 MB to the
    log. None of that can lower a total, but only a new data folder undoes it.
-4. **Must the log have every new epoch, even across a crash?** An epoch is logged just after it's
+3. **Must the log have every new epoch, even across a crash?** An epoch is logged just after it's
    saved. So its line is missing if the process dies in between, if a write that was reported as
    failed reached the disk after all, or if nothing reads the log in time. A query still shows it.
 
@@ -35,6 +23,8 @@
 5. A malformed datagram changes nothing and gets no reply.
 6. No choice of serials can slow the table down or mix two drives up.
 7. A reply is never larger than its query, so a forged sender can't be flooded through us.
+8. A drive whose power-on count doesn't fall, and whose bytes written stays at half of its open
+   epoch's or more, never gets a new epoch.
 
 ## Other rules
 - Of two reports with the same sequence number, the first stands. Late and duplicate reports aren't
@@ -42,6 +32,8 @@
 - Within an epoch, each total is the highest that a merged report gave.
 - A report from before a rebuild that arrives after the new epoch has opened is ignored, even if it
   has wear that its epoch missed. So is one from before the first report that was received.
+- Saved epochs are never judged again, and nor is a drive that ran out of them. If a saved open epoch
+  hides a rebuild, the drive's next report opens an epoch only if it still shows one.
 - Epochs are numbered from 1 in the log, and serials are case sensitive.
 - A full table rejects new drives and keeps following the ones that it has. Nothing is evicted. A
   drive with 100 epochs has its reports rejected from its next rebuild on, even after a restart.

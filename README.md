@@ -1,5 +1,5 @@
 # Wear telemetry collector
-A UDP server that merges the wear counters that storage drives report, and answers queries for a drive's totals. It ignores duplicates and late reports. When a rebuilt drive starts its power-on count over, it closes that drive's *epoch* and opens a new one, and the lifetime totals add up all of the epochs.
+A UDP server that merges the wear counters that storage drives report, and answers queries for a drive's totals. It ignores duplicates and late reports. When a rebuilt drive starts its counters over, it closes that drive's *epoch* and opens a new one, and the lifetime totals add up all of the epochs.
 
     stet build
     tmp/main --listen 127.0.0.1:9125 --data data
@@ -26,6 +26,13 @@ collector.send(header(2).ljust(1200, b"\0"))
 reply = collector.recv(1200)
 print(int.from_bytes(reply[32:34], "big"), "epochs,", int.from_bytes(reply[34:50], "big"), "bytes written")
 ```
+
+## How a rebuild is told
+A report is *newer* if its sequence number is above all of its drive's accepted ones. A newer report shows a rebuild exactly when its power-on count fell, or its bytes written is less than half of the open epoch's, whatever its count. Exactly half isn't less. Erase cycles and reallocated blocks play no part.
+
+The reports can't always settle it, so the rule can be wrong in two ways:
+- **It can miss a rebuild,** if by the first report to arrive the drive is back at its old power-on count or above, and has written at least half of the open epoch's bytes. The two epochs are then taken for one, and the lifetime shows too little wear.
+- **It can see a rebuild that never happened,** if a drive loses more than half of its bytes written, as a nearly new one might in a power cut, or if its power-on count slips back. The wear that it still reports is then counted twice, for good.
 
 ## The datagrams
 Numbers are unsigned and big-endian. Every datagram begins with the same 26 bytes:
@@ -72,7 +79,9 @@ src/guarantees.stet has the rules that span several reports. The other claims ar
 - A report that arrives again leaves the table exactly as it was, even with others in between. That includes a drive's first report and a rejected one, as long as `--max-drives` stays the same.
 - A report whose sequence number isn't above all of its drive's accepted ones changes nothing, so it's never taken for a rebuild.
 - A new drive is accepted exactly when the table has room. A known drive's newer report is always accepted, until the drive is rebuilt with all 100 epochs used. From then on, that drive never changes.
-- For a known drive, an accepted report opens an epoch with its own counters if its power-on count fell, or is the same and its bytes written fell. Otherwise each of the open epoch's totals becomes the higher of the two.
+- For a known drive, an accepted report opens an epoch with its own counters exactly when it shows a rebuild by the rule above. Otherwise each of the open epoch's totals becomes the higher of the two.
+- A drive whose power-on count doesn't fall, and whose bytes written stays at half of its open epoch's or more, never gets a new epoch, in whatever order its reports arrive.
+- If a drive has room for another epoch, two reports from after a rebuild that have less than half of the open epoch's bytes give the same epochs in order, swapped, or with the first one lost.
 - A query for an accepted report's serial finds an epoch with at least that report's counters, then and after any later reports.
 - A report never touches a drive that's stored under another serial, even if their hashes are equal.
 

@@ -54,6 +54,12 @@ pub spec fn no_closed_epoch_changed(earlier: [Counters], later: [Counters]) -> B
   later.size >= earlier.size and every at in 0..earlier.size - 1 { later[at] == earlier[at] }
 }
 
+// The reading shows no rebuild: its power-on count hasn't fallen, and it has at least half as many
+// bytes written.
+spec fn Reading.goes_on_from(self, power_ons: u32, bytes_written: u64) -> Bool {
+  @power_ons >= power_ons and 2 * @counters.bytes_written >= bytes_written
+}
+
 pub fn Drive.new(first: Reading) -> Drive {
   claim result.newest == first and result.epochs() == [first.counters]
 
@@ -96,6 +102,7 @@ pub fn Drive.keeps_closed_epochs_of(self, earlier: Drive) -> Bool {
 pub fn Drive.merge(edit self, reading: Reading) -> Outcome {
   spec before = old self
   spec is_newer = reading.sequence > before.newest.sequence
+  spec has_gone_on = reading.goes_on_from(before.newest.power_ons, before.open_epoch.bytes_written)
 
   // Whatever the reading says, no total falls and no closed epoch changes.
   claim @has_worn_from(before) and @keeps_closed_epochs_of(before)
@@ -114,8 +121,8 @@ pub fn Drive.merge(edit self, reading: Reading) -> Outcome {
   claim if result is :refused(_) { before.epochs().size == max_epochs }
   claim if before.is_past_last_epoch { self == before }
 
-  // A newer reading with a lower power-on count closes the open epoch, if there's room for another.
-  claim if is_newer and reading.power_ons < before.newest.power_ons {
+  // A newer reading that shows a rebuild closes the open epoch, if there's room for another.
+  claim if is_newer and not has_gone_on {
     if before.epochs().size < max_epochs {
       result is :opened_epoch(_)
     } else {
@@ -130,7 +137,7 @@ pub fn Drive.merge(edit self, reading: Reading) -> Outcome {
   }
 
   // A slip in a counter never counts a drive's wear twice, or shuts the drive out.
-  claim if reading.goes_on_from(before.newest.power_ons, before.open_epoch.bytes_written) {
+  claim if has_gone_on {
     @closed_epochs == before.closed_epochs and @is_past_last_epoch == before.is_past_last_epoch
   }
 
@@ -139,13 +146,8 @@ pub fn Drive.merge(edit self, reading: Reading) -> Outcome {
     @open_epoch.bytes_written <= 2 * reading.counters.bytes_written
   }
 
-  // A drive whose power-on count rose, or that's just gone on writing, stays in its epoch.
-  spec has_gone_on = reading.power_ons == before.newest.power_ons
-    and reading.counters.bytes_written >= before.newest.counters.bytes_written
-  claim (result is :updated)
-    == (is_newer
-      and not before.is_past_last_epoch
-      and (reading.power_ons > before.newest.power_ons or has_gone_on))
+  // Any newer reading that shows no rebuild goes into the open epoch.
+  claim (result is :updated) == (is_newer and not before.is_past_last_epoch and has_gone_on)
   claim if result is :updated {
     @closed_epochs == before.closed_epochs
       and @open_epoch == highest(before.open_epoch, reading.counters)
@@ -155,7 +157,7 @@ pub fn Drive.merge(edit self, reading: Reading) -> Outcome {
   // first, because a late reading's lower power-on count would pass for a rebuild.
   if reading.sequence <= @newest.sequence { return :stale }
 
-  if not @is_past_last_epoch and not was_rebuilt(@newest, reading) {
+  if not @is_past_last_epoch and not @was_rebuilt_before(reading) {
     @open_epoch = highest(@open_epoch, reading.counters)
     @newest = reading
     return :updated
@@ -179,12 +181,14 @@ pub fn Drive.merged(self, reading: Reading) -> (Drive, Outcome) {
   (drive, outcome)
 }
 
-// A drive that was powered on only once starts over at the same count, and then its bytes written
-// give it away. If they fall while the count rises, it only lost some in a power cut.
-fn was_rebuilt(earlier: Reading, later: Reading) -> Bool {
-  if later.power_ons != earlier.power_ons { return later.power_ons < earlier.power_ons }
-  later.counters.bytes_written < earlier.counters.bytes_written
+// A rebuilt drive's power-on count may have caught up by the time that a reading arrives, and then
+// its bytes written give it away. A smaller fall in those means that it lost its last few writes.
+fn Drive.was_rebuilt_before(self, reading: Reading) -> Bool {
+  reading.power_ons < @newest.power_ons
+    or is_less_than_half(reading.counters.bytes_written, @open_epoch.bytes_written)
 }
+
+fn is_less_than_half(part: u64, whole: u64) -> Bool { 2 * i128(part) < whole }
 
 pub spec fn Counters.is_at_least(self, other: Counters) -> Bool {
   @bytes_written >= other.bytes_written
@@ -204,11 +208,6 @@ fn highest(a: Counters, b: Counters) -> Counters {
     erase_cycles: max(a.erase_cycles, b.erase_cycles),
     reallocated_blocks: max(a.reallocated_blocks, b.reallocated_blocks),
   }
-}
-
-// The power-on count hasn't fallen, and at least half of those bytes are still counted.
-spec fn Reading.goes_on_from(self, power_ons: u32, bytes_written: u64) -> Bool {
-  @power_ons >= power_ons and 2 * @counters.bytes_written >= bytes_written
 }
 
 // However often a drive's counters slip, and however its readings are delayed, repeated or lost, it

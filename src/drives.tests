@@ -24,6 +24,14 @@ test "counters that were lost in a power cut don't lower the totals" {
   expect drive.merge(Reading { sequence: 3, power_ons: 6, counters: catching_up }) is :updated
 }
 
+test "slips are measured against the open epoch, and not against each other or a closed epoch" {
+  var drive = Drive(reading(1, 5, 100))
+  expect drive.merge(reading(2, 5, 60)) is :updated
+  expect drive.merge(reading(3, each(5, 6), 40)) == :opened_epoch(2)
+  expect drive.merge(reading(4, 6, 20)) is :updated
+  expect drive.epochs() == [counters(100), counters(40)]
+}
+
 test "an idle drive stays in its epoch" {
   var drive = Drive(reading(1, 5, 10))
   expect drive.merge(reading(2, each(5, 6), 10)) is :updated

@@ -19,9 +19,13 @@ pub fn Model.report(edit self, serial: Str, sent: Reading) -> Text? {
   edit epochs = @histories.get(serial) else panic("it has reported")
   if epochs.any(epoch => epoch.any(it => it.sequence >= sent.sequence)) { return none }
 
-  previous = epochs[epochs.size - 1].last() else panic("an epoch has a reading")
-  if (sent.power_ons, sent.counters.bytes_written)
-      >= (previous.power_ons, previous.counters.bytes_written) {
+  open = epochs[epochs.size - 1]
+  is_rebuilt = open.any(it => {
+    sent.power_ons < it.power_ons
+      or i128(sent.counters.bytes_written) * 2 < it.counters.bytes_written
+  })
+
+  if not is_rebuilt {
     epochs[epochs.size - 1].push(sent)
     return none
   }
