@@ -408,6 +408,85 @@ test "a flood of reports that can't be saved is only counted" {
   })
 }
 
+const far_behind = `warn: rejected a report reason="sequence_far_behind" serial="BEHIND"`
+
+test "a report whose sequence number is less than half of the highest is logged, and ignored" {
+  with_server(() => {
+    report_each("BEHIND", [(40, 900, 5000)])
+    before = stored_rows()
+    since = checkpoint()
+    report_each("BEHIND", [(1, 1, 300), (1, 449, 300)])
+    expect drive_lines(since) == [far_behind, far_behind]
+    expect since.was_logged(far_behind + " " + from_field_of("BEHIND"))
+
+    report_each("BEHIND", [(1, 450, 300), (1, 900, 300)])
+    expect drive_lines(since).size == 2
+    expect bytes_by_epoch("BEHIND") == [5000] and stored_rows() == before
+
+    send_sigterm()
+    start([])
+    report_each("BEHIND", [(1, 449, 300)])
+    expect drive_lines(since) == [far_behind, far_behind, far_behind]
+
+    report_each("BEHIND", [(1, 901, 300)])
+    expect bytes_by_epoch("BEHIND") == [5000, 300] and ask("BEHIND").lifetime.bytes_written == 5300
+  })
+}
+
+test "a drive that a forged report has silenced is logged, with no need to write to the disk" {
+  with_server(() => {
+    report_each("BEHIND", [(40, 900, 5000), (40, u64.max_value(), 5000)])
+    set_disk_fault(:full, optional: true)
+    since = checkpoint()
+    half: u64 = 1 << 63
+    report_each("BEHIND", [(40, 901, 5100), (40, half - 1, 5200), (40, half, 5300)])
+    expect drive_lines(since) == [far_behind, far_behind] and since.log_lines().size == 2
+    expect bytes_by_epoch("BEHIND") == [5000]
+  })
+}
+
+// The datagram comes too soon after the flood for any allowance to have earned another line.
+fn send_after_far_behind_flood(datagram: List<u8>) {
+  behind = report_bytes("BEHIND", Reading { sequence: 1, power_ons: 1, counters: only_bytes(300) })
+  udp_connect_to("flooder", 8090)
+  for sent in 0..1_000 {
+    if sent % 100 == 0 { wait(5ms) }  // The socket's own buffer is small.
+    _ = write_bytes("flooder", behind, 0s)
+  }
+
+  wait(5ms)
+  expect send("flooder", datagram).is_empty()
+}
+
+test "a flood of reports that are far behind is only counted, and leaves room for a rejection" {
+  with_server(() => {
+    report_each("BEHIND", [(40, 900, 5000)])
+    for n in 1..=100 { report_each("FULL", [(u32(101 - n), u64(n), 5000)]) }
+    report_each("FULL", [(2, 103, 100)])
+
+    since = checkpoint()
+    rejected = Reading { sequence: 105, power_ons: 2, counters: only_bytes(9000) }
+    send_after_far_behind_flood(report_bytes("FULL", rejected))
+    expect count_logged(since, far_behind) == 100
+    expect count_logged(since, `reason="too_many_epochs" serial="FULL"`) == 1
+
+    wait(1s)
+    report_each("BEHIND", [(1, 1, 300)])
+    expect since.was_logged("left_out=900")
+  })
+}
+
+test "a flood of reports that are far behind can't crowd out a failed save" {
+  with_server(() => {
+    report_each("BEHIND", [(40, 900, 5000)])
+    set_disk_fault(:full)
+    since = checkpoint()
+    send_after_far_behind_flood(report_bytes("a", reading(1, 7, 10)))
+    expect count_logged(since, far_behind) == 100
+    expect count_logged(since, "couldn't save reports") == 1
+  })
+}
+
 test "every new epoch is logged, even in a flood" {
   with_server(() => {
     since = checkpoint()
