@@ -565,10 +565,13 @@ test "whatever fails during a rebuild, a total that was seen stays, and resendin
 type Name = a | b | c
 type Few = u8 where it < 4
 
-// A report's sequence number is `lag` behind the highest that it could have by then.
-data Sending { name: Name, lag: Few, power_ons: Few, counters: Counters }
+// A report's sequence number is a little behind the highest that it could have by then, or has
+// started over.
+type Numbering = lagging(Few) | started_over(Few)
 
-type Burst = List<Sending> where it.size <= 6
+data Sending { name: Name, numbering: Numbering, power_ons: Few, counters: Counters }
+
+type Burst = List<Sending> where it.size <= 12
 type Bursts = List<(Burst, Bool)> where it.size <= 5
 
 test "replies and the log agree with a plain model, through batches and power failures" (
@@ -582,7 +585,10 @@ test "replies and the log agree with a plain model, through batches and power fa
       for it in burst {
         sequence += 1
         sent = Reading {
-          sequence: sequence - it.lag,
+          sequence: match it.numbering {
+            :lagging(lag) => sequence - lag
+            :started_over(number) => number
+          },
           power_ons: it.power_ons,
           counters: it.counters,
         }

@@ -17,6 +17,10 @@ pub fn Model.report(edit self, serial: Str, sent: Reading) -> Text? {
   }
 
   edit epochs = @histories.get(serial) else panic("it has reported")
+  if epochs.any(epoch => epoch.any(it => it.sequence > i128(sent.sequence) * 2)) {
+    return "warn: rejected a report reason=\"sequence_far_behind\" serial=\"{serial}\""
+  }
+
   if epochs.any(epoch => epoch.any(it => it.sequence >= sent.sequence)) { return none }
 
   open = epochs[epochs.size - 1]
