@@ -5,8 +5,8 @@
    too, a late report from a drive's first power-on would look exactly like a rebuild, and a
    duplicate could count the same wear twice. So the datagram requires a sequence number that only
    rises, rebuilds included. It has 64 bits, so firmware can use a clock. A drive that starts its
-   sequence over is ignored until it passes its old number, and nothing is logged. If firmware can't
-   keep the number, the datagram needs a count of rebuilds instead.
+   sequence over is ignored until it passes its old number. If firmware can't keep the number,
+   the datagram needs a count of rebuilds instead.
 2. **Should reports be signed?** SPEC.md lets anyone send datagrams, so they aren't. Whoever knows a
    serial can inflate its totals, or silence it for good with a huge sequence number or by using up
    its 100 epochs. Anyone can fill the table with invented serials, whose epochs add 700 MB to the
@@ -19,7 +19,8 @@
 1. A drive's lifetime totals never go down, whatever order reports arrive in, even across a crash.
 2. A report that arrives twice counts once.
 3. A rebuild opens a new epoch, and a closed epoch's totals never change again.
-4. A late report is never taken for a rebuild.
+4. A late or repeated report never opens an epoch or changes the table, however low its counters are,
+   and whether or not it's logged.
 5. A malformed datagram changes nothing and gets no reply.
 6. No choice of serials can slow the table down or mix two drives up.
 7. A reply is never larger than its query, so a forged sender can't be flooded through us.
@@ -27,8 +28,7 @@
    epoch's or more, never gets a new epoch.
 
 ## Other rules
-- Of two reports with the same sequence number, the first stands. Late and duplicate reports aren't
-  logged.
+- Of two reports with the same sequence number, the first stands.
 - Within an epoch, each total is the highest that a merged report gave.
 - A report from before a rebuild that arrives after the new epoch has opened is ignored, even if it
   has wear that its epoch missed. So is one from before the first report that was received.
@@ -45,5 +45,6 @@
   system drops them.
 - If the socket fails, the collector handles the datagrams that it has received, and then exits.
 - Every new epoch is logged. Malformed datagrams get 10 lines a second after the first 100, and so do
-  rejected reports, failed saves and dropped replies between them. The next line says how many were
-  left out.
+  reports that are far behind, on an allowance of their own. Other rejected reports, failed saves and
+  dropped replies share a third. An allowance's next line says how many of its own were left out.
+- A batch that can't be saved gets one line, and none for its reports, even those that are far behind.

@@ -34,6 +34,11 @@ The reports can't always settle it, so the rule can be wrong in two ways:
 - **It can miss a rebuild,** if by the first report to arrive the drive is back at its old power-on count or above, and has written at least half of the open epoch's bytes. The two epochs are then taken for one, and the lifetime shows too little wear.
 - **It can see a rebuild that never happened,** if a drive loses more than half of its bytes written, as a nearly new one might in a power cut, or if its power-on count slips back. The wear that it still reports is then counted twice, for good.
 
+## When a drive is being ignored
+A report that isn't newer changes nothing. If its sequence number is less than half of its drive's highest accepted one, it's logged as `rejected a report`, with the reason `sequence_far_behind`, its serial and its sender. Other late and duplicate reports aren't logged.
+
+If those lines keep coming for a drive, its firmware has probably started its sequence over, or someone has forged a report with a huge number. The drive is ignored until its sequence number passes that one, and the lines stop once it's halfway there.
+
 ## The datagrams
 Numbers are unsigned and big-endian. Every datagram begins with the same 26 bytes:
 
@@ -77,7 +82,7 @@ src/guarantees.stet has the rules that span several reports. The other claims ar
 **The table**
 - From one query to the next, no lifetime total falls and no closed epoch changes, whatever the reports say and whatever their order. No saved change drops a drive.
 - A report that arrives again leaves the table exactly as it was, even with others in between. That includes a drive's first report and a rejected one, as long as `--max-drives` stays the same.
-- A report whose sequence number isn't above all of its drive's accepted ones changes nothing, so it's never taken for a rebuild.
+- A report whose sequence number isn't above all of its drive's accepted ones changes nothing, so it's never taken for a rebuild. It's rejected as `sequence_far_behind` exactly when that number is less than half of the highest. Logging that is only tested.
 - A new drive is accepted exactly when the table has room. A known drive's newer report is always accepted, until the drive is rebuilt with all 100 epochs used. From then on, that drive never changes.
 - For a known drive, an accepted report opens an epoch with its own counters exactly when it shows a rebuild by the rule above. Otherwise each of the open epoch's totals becomes the higher of the two.
 - A drive whose power-on count doesn't fall, and whose bytes written stays at half of its open epoch's or more, never gets a new epoch, in whatever order its reports arrive.

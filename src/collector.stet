@@ -24,6 +24,9 @@ const max_reply_time = 250ms
 
 data Arrival { sender: net.Peer, request: wire.Request }
 
+// A drive that's far behind goes on sending, so it has an allowance that can't crowd out the rest.
+data Allowances { far_behind: Warnings, others: Warnings }
+
 type Inbox = concurrent fn(take queue.Request<Arrival>) -> queue.Response<Arrival>
 
 // Runs until SIGTERM arrives or the socket fails, and then handles what it has already received.
@@ -99,9 +102,9 @@ fn handle_until_closed(socket: net.Socket, inbox: Inbox, max_drives: Size) {
       and limit == max_drives
   }
 
-  var refusals = Warnings()
+  var allowances = Allowances { far_behind: Warnings(), others: Warnings() }
   while queue.pop_many(inbox, max_batch_size) is :ok(batch) {
-    handle_batch(socket, batch, max_drives, edit refusals)
+    handle_batch(socket, batch, max_drives, edit allowances)
   }
 }
 
@@ -110,7 +113,12 @@ spec fn reports_in(batch: [Arrival]) -> [Report] {
 }
 
 // The reports go first, so that a query sees every report that arrived before it.
-fn handle_batch(socket: net.Socket, batch: [Arrival], max_drives: Size, edit refusals: Warnings) {
+fn handle_batch(
+  socket: net.Socket,
+  batch: [Arrival],
+  max_drives: Size,
+  edit allowances: Allowances,
+) {
   // All of the reports are saved, in order and each with its sender, before any query is answered.
   spec reported = batch.filter(arrival => arrival.request is :report(_))
   claim before save(to_save, from, limit, _) {
@@ -133,15 +141,15 @@ fn handle_batch(socket: net.Socket, batch: [Arrival], max_drives: Size, edit ref
     senders.push(arrival.sender)
   }
 
-  if not reports.is_empty() { save(reports, senders, max_drives, edit refusals) }
+  if not reports.is_empty() { save(reports, senders, max_drives, edit allowances) }
 
   if tasks.limit_waits(max_reply_time, () => answer_queries(socket, batch)) is :out_of_time {
-    refusals.log("couldn't send replies in time", [])
+    allowances.others.log("couldn't send replies in time", [])
   }
 }
 
 // Reports that can't be saved are as good as lost on the way, and the next ones make up for them.
-fn save(reports: [Report], senders: [net.Peer], max_drives: Size, edit refusals: Warnings) {
+fn save(reports: [Report], senders: [net.Peer], max_drives: Size, edit allowances: Allowances) {
   require senders.size == reports.size
 
   claim saved_state.Database.change.calls.size == 1
@@ -159,15 +167,18 @@ fn save(reports: [Report], senders: [net.Peer], max_drives: Size, edit refusals:
 
     state.merge_all(reports, max_drives)
   }) catch e {
-    return refusals.log("couldn't save reports", [("count", "{reports.size}"), ("error", "{e}")])
+    return allowances.others.log("couldn't save reports", [
+      ("count", "{reports.size}"),
+      ("error", "{e}"),
+    ])
   }
 
   for at, outcome in outcomes {
-    log_outcome(outcome, reports[at], senders[at], edit refusals)
+    log_outcome(outcome, reports[at], senders[at], edit allowances)
   }
 }
 
-fn log_outcome(outcome: Outcome, report: Report, sender: net.Peer, edit refusals: Warnings) {
+fn log_outcome(outcome: Outcome, report: Report, sender: net.Peer, edit allowances: Allowances) {
   match outcome {
     :first_seen | :updated | :stale => {}
     :opened_epoch(number) => logging.info("opened an epoch", [
@@ -175,11 +186,19 @@ fn log_outcome(outcome: Outcome, report: Report, sender: net.Peer, edit refusals
       ("epoch", "{number}"),
       from_field(sender),
     ])
-    :refused(reason) => refusals.log("rejected a report", [
-      ("reason", "{reason.name}"),
-      ("serial", "{report.serial}"),
-      from_field(sender),
-    ])
+    :refused(reason) => {
+      edit warnings = if reason is :sequence_far_behind {
+        allowances.far_behind
+      } else {
+        allowances.others
+      }
+
+      warnings.log("rejected a report", [
+        ("reason", "{reason.name}"),
+        ("serial", "{report.serial}"),
+        from_field(sender),
+      ])
+    }
   }
 }
 

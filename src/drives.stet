@@ -36,7 +36,7 @@ pub type Drive {
 
 pub Drive is store.Row, Equal
 
-pub type Refusal = too_many_epochs | too_many_drives
+pub type Refusal = too_many_epochs | too_many_drives | sequence_far_behind
 
 pub type Outcome = first_seen | updated | stale | opened_epoch(Int) | refused(Refusal)
 
@@ -107,18 +107,22 @@ pub fn Drive.merge(edit self, reading: Reading) -> Outcome {
   // Whatever the reading says, no total falls and no closed epoch changes.
   claim @has_worn_from(before) and @keeps_closed_epochs_of(before)
 
-  // A duplicate or a late reading changes nothing, and a refused one only marks the drive.
-  claim (result is :stale) == not is_newer
+  // A reading that isn't newer is stale, or is refused if it's less than half as far along.
+  claim (result is :stale | :refused(:sequence_far_behind)) == not is_newer
+  claim (result is :refused(:sequence_far_behind))
+    == (2 * reading.sequence < before.newest.sequence)
+
+  // Either way it changes nothing, and any other refused reading only marks the drive.
   claim match result {
-    :stale => self == before
+    :stale | :refused(:sequence_far_behind) => self == before
     :refused(reason) => reason is :too_many_epochs
       and self == Drive { ..before, is_past_last_epoch: true }
     :updated | :opened_epoch(_) => @newest == reading and not @is_past_last_epoch
     :first_seen => false
   }
 
-  // Only a drive that has used all of its epochs is refused, and then nothing changes it again.
-  claim if result is :refused(_) { before.epochs().size == max_epochs }
+  // Only a drive that has used all of its epochs is shut out, and then nothing changes it again.
+  claim if result is :refused(:too_many_epochs) { before.epochs().size == max_epochs }
   claim if before.is_past_last_epoch { self == before }
 
   // A newer reading that shows a rebuild closes the open epoch, if there's room for another.
@@ -126,7 +130,7 @@ pub fn Drive.merge(edit self, reading: Reading) -> Outcome {
     if before.epochs().size < max_epochs {
       result is :opened_epoch(_)
     } else {
-      result is :refused(_)
+      result is :refused(:too_many_epochs)
     }
   }
 
@@ -153,8 +157,11 @@ pub fn Drive.merge(edit self, reading: Reading) -> Outcome {
       and @open_epoch == highest(before.open_epoch, reading.counters)
   }
 
+  // A sequence that started over, or a forged number, can silence a drive for good.
+  if is_less_than_half(reading.sequence, @newest.sequence) { return :refused(:sequence_far_behind) }
+
   // Counters are running totals, so a duplicate or a late reading has nothing to add. This comes
-  // first, because a late reading's lower power-on count would pass for a rebuild.
+  // before the test for a rebuild, which a late reading's lower counters would pass.
   if reading.sequence <= @newest.sequence { return :stale }
 
   if not @is_past_last_epoch and not @was_rebuilt_before(reading) {

@@ -9,7 +9,9 @@ test "a newer reading raises the totals" {
 test "a duplicate or a late reading changes nothing, whatever it says" {
   before = Drive(reading(7, 5, 10))
   var drive = copy before
-  expect drive.merge(reading(each(0, 6, 7), each(1, 5, 9), each(1, 10, 99))) is :stale
+  sequence: u64 = each(0, 3, 4, 6, 7)
+  outcome: Outcome = if sequence <= 3 { :refused(:sequence_far_behind) } else { :stale }
+  expect drive.merge(reading(sequence, each(1, 5, 9), each(1, 10, 99))) == outcome
   expect drive == before
 }
 
@@ -76,5 +78,9 @@ test "the largest counters add up exactly in the most epochs, and one more rebui
   // The rebuilt drive's readings stay out, even once they look like the last epoch's.
   caught_up = Reading { sequence: 102, power_ons: each(100, 101), counters: worn }
   expect drive.merge(caught_up) is :refused(:too_many_epochs)
+
+  // Its highest accepted sequence number is still 100.
+  expect drive.merge(reading(50, 1, 0)) is :stale
+  expect drive.merge(reading(49, 1, 0)) is :refused(:sequence_far_behind)
   expect drive == Drive { ..before, is_past_last_epoch: true }
 }

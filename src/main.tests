@@ -448,14 +448,16 @@ test "a drive that a forged report has silenced is logged, with no need to write
 // The datagram comes too soon after the flood for any allowance to have earned another line.
 fn send_after_far_behind_flood(datagram: List<u8>) {
   behind = report_bytes("BEHIND", Reading { sequence: 1, power_ons: 1, counters: only_bytes(300) })
-  udp_connect_to("flooder", 8090)
-  for sent in 0..1_000 {
-    if sent % 100 == 0 { wait(5ms) }  // The socket's own buffer is small.
-    _ = write_bytes("flooder", behind, 0s)
-  }
+  began = Clock.monotonic()
 
-  wait(5ms)
-  expect send("flooder", datagram).is_empty()
+  // Each send takes a while, and a scene can't keep 1,000 sockets open.
+  _ = tasks.map_index(500, i => {
+    _ = tasks.sleep(40us * i)
+    for _ in 0..2 { _ = send("flooder-{i}", behind, 0s) }
+  })
+
+  expect Clock.monotonic() - began < 90ms
+  expect send("stranger", datagram).is_empty()
 }
 
 test "a flood of reports that are far behind is only counted, and leaves room for a rejection" {

@@ -146,7 +146,10 @@ fn State.merge(edit self, report: Report, max_drives: Size) -> Outcome {
     if place.1 != report.serial { @drives.row(place) == (old @drives).row(place) }
   }
 
-  claim if result is :stale | :refused(:too_many_drives) { identical(self, old self) }
+  claim if result is :stale | :refused(:too_many_drives | :sequence_far_behind) {
+    identical(self, old self)
+  }
+
   claim if before.is_valid() and before.has_dealt_with(report, max_drives) {
     identical(self, before) and not result.is_accepted()
   }
@@ -169,7 +172,8 @@ fn State.merge(edit self, report: Report, max_drives: Size) -> Outcome {
   // A flood of stale or refused reports mustn't cost a write each.
   was_past_last_epoch = drive.is_past_last_epoch
   outcome = drive.merge(report.reading)
-  if outcome is not :stale and not was_past_last_epoch { @drives.put(place, drive) }
+  was_late = outcome is :stale | :refused(:sequence_far_behind)
+  if not was_late and not was_past_last_epoch { @drives.put(place, drive) }
   outcome
 }
 

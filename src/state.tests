@@ -142,8 +142,16 @@ test "replaying every report leaves the table exactly as it was" (steps: Steps) 
   run = play(steps)
   before = after_deliveries(run)
   var state = copy before
-  outcomes = state.merge_all(run.deliveries.reversed().map(it => it.report), max_drives: 2)
-  expect outcomes.all(outcome => outcome is :stale)
+  reports = run.deliveries.reversed().map(it => it.report)
+  for at, outcome in state.merge_all(reports, max_drives: 2) {
+    replayed = reports[at]
+    is_far_behind = reports.any(it => {
+      it.serial == replayed.serial and it.reading.sequence > 2 * replayed.reading.sequence
+    })
+
+    expect outcome == if is_far_behind { :refused(:sequence_far_behind) } else { :stale }
+  }
+
   expect state.drives.all().to_list() == before.drives.all().to_list()
 }
 
