@@ -6,7 +6,7 @@ A UDP server that merges the wear counters that storage drives report, and answe
 
 The table is saved in the `--data` folder. It holds 100,000 drives unless you set `--max-drives`, each with up to 100 epochs. Allow 600 MB of memory and 3 GB of disk for that many, since any sender can fill it. It then uses up to about 400 MB, and the store stops adding data once three quarters of its memory is in use.
 
-Rejected datagrams and new epochs are logged on standard error. Senders aren't authenticated, so see the open questions in NOTES.md before you deploy it.
+Rejected datagrams and new epochs are logged on standard error. An epoch's line may be lost in a crash, so the saved table is the record. Reports aren't signed, so read "What a forged report can do" before you deploy it.
 
 This sends a report from before a rebuild and one from after it, and prints `2 epochs, 5300 bytes written`:
 
@@ -38,6 +38,14 @@ The reports can't always settle it, so the rule can be wrong in two ways:
 A report that isn't newer changes nothing. If its sequence number is less than half of its drive's highest accepted one, it's logged as `rejected a report`, with the reason `sequence_far_behind`, its serial and its sender. Other late and duplicate reports aren't logged.
 
 If those lines keep coming for a drive, its firmware has probably started its sequence over, or someone has forged a report with a huge number. The drive is ignored until its sequence number passes that one, and the lines stop once it's halfway there.
+
+## What a forged report can do
+Anyone who can reach the collector can send a report for any serial. They can:
+- Inflate a drive's totals, with high counters or with false rebuilds.
+- Silence a drive for good, with a huge sequence number or by using up its 100 epochs.
+- Fill the table with invented serials, so that new drives are rejected. Their epochs can add 700 MB to the log.
+
+None of that can lower a total or change a closed epoch, but only a new data folder undoes it. The collector belongs on a network where that's acceptable.
 
 ## The datagrams
 Numbers are unsigned and big-endian. Every datagram begins with the same 26 bytes:
