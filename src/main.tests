@@ -486,6 +486,12 @@ test "a flood of reports that are far behind can't crowd out a failed save" {
     send_after_far_behind_flood(report_bytes("a", reading(1, 7, 10)))
     expect count_logged(since, far_behind) == 100
     expect count_logged(since, "couldn't save reports") == 1
+
+    // They need no write, so they aren't counted as failed saves while the disk stays full.
+    wait(1s)
+    report_each("BEHIND", [(1, 1, 300)])
+    expect count_logged(since, far_behind) == 101
+    expect count_logged(since, "couldn't save reports") == 1
   })
 }
 
