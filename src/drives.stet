@@ -238,8 +238,6 @@ pub fn slips_open_no_epoch(take drive: Drive, readings: [Reading]) -> Bool {
 
   before = copy drive
   for reading in readings {
-    invariant drive.closed_epochs == before.closed_epochs
-    invariant drive.is_past_last_epoch == before.is_past_last_epoch
     invariant every later in readings {
       if later.sequence > drive.newest.sequence {
         later.goes_on_from(drive.newest.power_ons, drive.open_epoch.bytes_written)

@@ -219,6 +219,7 @@ pub fn State.merge_all(edit self, reports: [Report], max_drives: Size) -> List<O
 
   var outcomes = List<Outcome>()
   for done, report in reports {
+    // These restate the claims above for the reports so far, even where the prover needs no help.
     invariant @follows(old self)
     invariant if old @secret is not none { @secret == old @secret }
     invariant outcomes.size == done and State.merge.calls.size == done
