@@ -94,7 +94,7 @@ src/guarantees.stet has the rules that span several reports. The other claims ar
 - A new drive is accepted exactly when the table has room. A known drive's newer report is always accepted, until the drive is rebuilt with all 100 epochs used. From then on, that drive never changes.
 - For a known drive, an accepted report opens an epoch with its own counters exactly when it shows a rebuild by the rule above. Otherwise each of the open epoch's totals becomes the higher of the two.
 - A drive whose power-on count doesn't fall, and whose bytes written stays at half of its open epoch's or more, never gets a new epoch, in whatever order its reports arrive.
-- If a drive has room for another epoch, two reports from after a rebuild that have less than half of the open epoch's bytes give the same epochs in order, swapped, or with the first one lost.
+- Take two newer reports with less than half of the open epoch's bytes, where nothing falls from the first to the second. If the drive has room, they give the same one new epoch in order, swapped, or with the first one lost.
 - A query for an accepted report's serial finds an epoch with at least that report's counters, then and after any later reports.
 - A report never touches a drive that's stored under another serial, even if their hashes are equal.
 

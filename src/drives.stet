@@ -140,7 +140,7 @@ pub fn Drive.merge(edit self, reading: Reading) -> Outcome {
       and number == @epochs().size
   }
 
-  // A slip in a counter never counts a drive's wear twice, or shuts the drive out.
+  // A small slip in a counter never counts a drive's wear twice, or shuts the drive out.
   claim if has_gone_on {
     @closed_epochs == before.closed_epochs and @is_past_last_epoch == before.is_past_last_epoch
   }
