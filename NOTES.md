@@ -15,6 +15,12 @@ None.
 7. A reply is never larger than its query, so a forged sender can't be flooded through us.
 8. A drive whose power-on count doesn't fall, and whose bytes written stays at half of its open
    epoch's or more, never gets a new epoch.
+9. A walk never lists a drive twice, whatever reports arrive meanwhile. It misses none that was there
+   when it began, unless the total that it's ordered by rose meanwhile.
+10. A row's epochs and totals are what a query for that serial would show at that moment.
+11. A listing changes nothing, doesn't depend on the secret, and is never larger than its query.
+12. Without `--top`, `list` prints every drive that qualified when it began, exactly once, even while
+    reports arrive. If it can't get the whole fleet, it prints nothing.
 
 ## Other rules
 - A sequence number must survive a rebuild, and a datagram has no count of rebuilds. The number has
@@ -28,8 +34,8 @@ None.
 - Epochs are numbered from 1 in the log, and serials are case sensitive.
 - A full table rejects new drives and keeps following the ones that it has. Nothing is evicted. A
   drive with 100 epochs has its reports rejected from its next rebuild on, even after a restart.
-- A query is answered after the reports that arrived before it are on disk. Reports that can't be
-  saved, as on a full disk, are logged and dropped, and queries go on.
+- A query of either kind is answered after the reports that arrived before it are on disk. Reports
+  that can't be saved, as on a full disk, are logged and dropped, and queries go on.
 - Datagrams are handled in batches of up to 4,096, whose replies get 250 ms in all. If the socket
   can't send them in that time, the rest are dropped and that's logged, so reports don't wait longer.
 - Up to 100,000 datagrams wait for the disk, and a shutdown handles those first. Beyond that, the
@@ -42,3 +48,10 @@ None.
   datagrams, one for reports that are far behind, and one for other rejected reports, failed saves
   and dropped replies. An allowance's next line says how many of its own were left out.
 - A batch that can't be saved gets one line, and its reports get none, even if they're far behind.
+- With 100,000 drives, whatever their serials and totals, any page comes at once, and `list` finishes
+  within 10 seconds on the same machine.
+- `list` reads the whole fleet even with `--top`, so that can't miss a drive either. Each line shows
+  its drive as it was when its page was read, and is sorted and kept by those totals.
+- `list` takes none of the collector's options. `--at-least` may be up to 2^128 - 1, as any total may.
+- A query that's sent again keeps its id, so a late reply still counts. A reply is ignored if its rows
+  aren't in order after the bookmark, or if it says that more follow and has room for another.
