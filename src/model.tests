@@ -1,6 +1,8 @@
 // A plain collector, written from README.md and NOTES.md, for the real one to be compared with. It
 // has no secret, so nothing that agrees with it can give one away. It has no limit on epochs.
+import u128
 import ./drives { Counters, Lifetime, Reading }
+import ./listing { Bookmark, Order, Page, Row }
 
 // Each drive's epochs, and each epoch's readings, oldest first.
 pub data Model { max_drives: Size, histories: Map<Text, List<List<Reading>>> = Map() }
@@ -58,4 +60,32 @@ pub fn Model.lifetime(self, serial: Str) -> Lifetime {
   }
 
   total
+}
+
+fn bookmark_of(row: Row, order: Order) -> Bookmark {
+  totals = [
+    0,
+    row.lifetime.bytes_written,
+    row.lifetime.erase_cycles,
+    row.lifetime.reallocated_blocks,
+  ]
+  Bookmark { serial: row.serial, total: u128.wrap(totals[Int(order)]) }
+}
+
+fn is_before(first: Bookmark, second: Bookmark) -> Bool {
+  first.total > second.total or (first.total == second.total and first.serial < second.serial)
+}
+
+// Sorts the whole fleet for each page.
+pub fn plain_page(fleet: [Row], order: Order, bookmark: Bookmark?, max_rows: Size) -> Page {
+  var rest = fleet.filter(row => {
+    if bookmark is some(last) { is_before(last, bookmark_of(row, order)) } else { true }
+  })
+
+  rest.sort_with((a, b) => is_before(bookmark_of(a, order), bookmark_of(b, order)))
+  Page {
+    drive_count: u64(fleet.size),
+    has_more: rest.size > max_rows,
+    rows: rest.first_items(max_rows),
+  }
 }
