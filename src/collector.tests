@@ -3,10 +3,10 @@ import fake_net
 import sim
 import system { FakeDisk, FakeEnv, FakeLog }
 import server/saved_state
-import ./drives { Lifetime }
+import ./drives { Lifetime, Serial }
 import ./fleet { Member, Step, is_at_most, play, serial_of }
 import ./samples { counters, query_bytes, reading, report_bytes, total }
-import ./state { State }
+import ./state { Roster, State }
 
 // The highest totals that the table has had so far, for each Member.
 type Peaks { totals: List<Lifetime> = Member.all.map(_ => total(0)) }
@@ -302,3 +302,30 @@ test "the largest batch, for drives with the most epochs, fits in one change" {
   largest_row = 4_096  // 100 epochs of 24 bytes, and plenty more for their encoding.
   expect max_batch_size * largest_row <= saved_state.Options {}.max_change_bytes
 }
+
+fn save_reports(serials: [Serial], sent: drives.Reading) {
+  reports = serials.map(serial => Report { serial, reading: sent })
+  _ = database.change(rules.no_caller(), (state, _) => state.merge_all(reports, 100_000))
+}
+
+fn numbered_serials(count: Size) -> List<Serial> {
+  List.filled_by(count, i => Serial.of("SN-{i.zero_pad(5)}") else panic("that's a serial"))
+}
+
+test "a roster catches up with the saved table, however many edits it has missed" {
+  serials = numbered_serials(each(1, max_batch_size, 3 * state.remembered_edits))
+  with saved_state.Store = database.open_in("data") {
+    save_reports(["SN-00000", "idle"], reading(1, 7, 10))
+    var roster = Roster(database.state())
+    save_reports(serials, reading(2, 1, 20))
+    roster.catch_up(database.state())
+
+    page = roster.ranking.page(:bytes, none, 100_000)
+    expect page.rows.map(row => row.serial) == serials + ["idle"]
+    expect page.rows.map(row => row.lifetime)
+      == [total(30)] + List.filled(serials.size - 1, total(20)) + [total(10)]
+  }
+}
+
+// Otherwise a large batch would have the whole table read again.
+expect max_batch_size <= state.remembered_edits

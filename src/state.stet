@@ -5,6 +5,7 @@ import siphash
 import server/saved_state
 import server/store
 import ./drives { Counters, Drive, Outcome, Report, Serial }
+import ./listing { Ranking, Row }
 
 type Secret = [u8; 16]
 
@@ -12,9 +13,12 @@ type Secret = [u8; 16]
 // comes after it, to keep two drives apart even if their hashes are equal.
 type Place = (u64, Serial)
 
+// Enough for a Roster to catch up with a batch, without reading the whole table again.
+pub const remembered_edits = 4_096
+
 pub type State {
   secret: Secret? = none,  // It's drawn for the first drive, and saved along with it.
-  drives: store.Table<Place, Drive> = store.Table(),
+  drives: store.Table<Place, Drive> = store.Table(max_history: remembered_edits),
 }
 
 pub State is store.Tables
@@ -89,6 +93,27 @@ pub fn State.epochs(self, serial: Serial) -> List<Counters> uses nothing {
   secret = @secret else return []
   drive = @drives.get(place_of(secret, serial)) else return []
   drive.epochs()
+}
+
+// The saved drives in a listing's orders, as of some position in the table's history. The store's
+// own indexes would be simpler, but they make reports take three times as long.
+pub type Roster { pub readonly ranking: Ranking, position: Int }
+
+pub fn Roster.new(saved: State) -> Roster {
+  var ranking = Ranking()
+  for row in saved.drives.all() { ranking.put(Row(row.key().1, row.value())) }
+
+  Roster { ranking, position: saved.drives.watch_position() }
+}
+
+// This goes by the table's own history, and not by the outcomes of reports, since a write that's
+// reported as failed may be saved after all.
+pub fn Roster.catch_up(edit self, saved: State) {
+  is_caught_up = saved.drives.edits_since(@position, (place, drive) => {
+    @ranking.put(Row(place.1, drive else panic("no drive is ever dropped")))
+  })
+
+  if is_caught_up { @position = saved.drives.watch_position() } else { self = Roster(saved) }
 }
 
 // Every drive is still there, with no total lower and no closed epoch changed.
