@@ -1,7 +1,9 @@
 // Readings and datagrams for the tests. The bytes are written out here apart from wire.stet, so
 // that a slip there can't hide itself.
 import cursor
-import ./drives { Counters, Lifetime, Reading }
+import u128 { U128 }
+import ./drives { Counters, Lifetime, Reading, Serial }
+import ./listing { Page, Row }
 
 // Three different counters that all grow with `wear`.
 pub fn counters(wear: u64) -> Counters {
@@ -71,6 +73,52 @@ pub fn read_reply(serial: Str, bytes: [u8]) -> Answer {
   }
 
   answer
+}
+
+pub fn list_query_bytes(
+  order: u8,
+  serial: Str = "",
+  total: U128 = u128.zero,
+  size: Size = 1400,
+  id: u32 = 0,
+) -> List<u8> {
+  var bytes = header(4, serial)
+  bytes.put_be32(id)
+  bytes.push(order)
+  bytes.extend(total.be_bytes())
+  bytes.grow_to(size, 0)
+  bytes
+}
+
+pub fn read_page(query: [u8], bytes: [u8]) -> Page {
+  expect bytes.size <= query.size
+  var fields = cursor.new(bytes)
+  expect fields.bytes(47) == with_byte(query[..47], 5, 5)
+  var page = Page { drive_count: fields.be64(), has_more: read_flag(edit fields), rows: [] }
+  while not fields.is_at_end() {
+    field = fields.bytes(20)
+    serial = Serial.of(field.cut(0).0.utf8_lossy()) else panic("a row has a serial")
+    expect field == header(5, serial)[6..]
+    page.rows.push(Row {
+      serial,
+      epoch_count: fields.be16(),
+      is_shut_out: read_flag(edit fields),
+      sequence: fields.be64(),
+      lifetime: Lifetime {
+        bytes_written: read_be128(edit fields),
+        erase_cycles: read_be128(edit fields),
+        reallocated_blocks: read_be128(edit fields),
+      },
+    })
+  }
+
+  page
+}
+
+fn read_flag(edit fields: cursor.Cursor) -> Bool {
+  flag = fields.u8()
+  expect flag <= 1
+  flag == 1
 }
 
 fn read_be128(edit fields: cursor.Cursor) -> i128 {

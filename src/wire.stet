@@ -1,13 +1,19 @@
 // The datagrams, as bytes. README.md has their layouts.
 must not panic
 
-import ./drives { Counters, Reading, Report, Serial, max_serial_size }
+part wire_lists
+
+import u128 { U128 }
+import ./drives { Counters, Lifetime, Reading, Report, Serial, max_serial_size }
+import ./listing { Bookmark, Order, Page, Row }
 
 const magic = "WEAR"
 const version = 1
 const report_kind = 1
 const query_kind = 2
 const reply_kind = 3
+const list_query_kind = 4
+const list_reply_kind = 5
 
 const header_size = 6 + max_serial_size
 const report_size = header_size + 36
@@ -21,7 +27,7 @@ pub data Query {
   size: Size,  // A sender's address can be forged, so the reply mustn't be any larger than this.
 } where size >= bare_reply_size
 
-pub type Request = report(Report) | query(Query)
+pub type Request = report(Report) | query(Query) | list(ListQuery)
 
 pub type Malformed =
   | wrong_size
@@ -30,15 +36,21 @@ pub type Malformed =
   | unknown_kind
   | bad_serial
   | bad_padding
+  | unknown_order
+  | bad_bookmark
 
 // README.md's layouts, with their own numbers.
 spec fn is_well_formed(bytes: [u8]) -> Bool {
   bytes.size >= 26
     and bytes[..4] == "WEAR".bytes
     and bytes[4] == 1
-    and is_padded_serial(bytes[6..26])
-    and ((bytes[5] == 1 and bytes.size == 62)
-      or (bytes[5] == 2 and bytes.size >= 82 and every byte in bytes[32..] { byte == 0 }))
+    and if bytes[5] == 4 {
+      is_list_query(bytes)
+    } else {
+      is_padded_serial(bytes[6..26])
+        and ((bytes[5] == 1 and bytes.size == 62)
+          or (bytes[5] == 2 and bytes.size >= 82 and every byte in bytes[32..] { byte == 0 }))
+    }
 }
 
 spec fn is_padded_serial(field: [u8]) -> Bool {
@@ -69,6 +81,7 @@ pub spec fn is_read_from(request: Request, bytes: [u8]) -> Bool {
       and bytes.be32(26) == some(query.id)
       and bytes.be16(30) == some(query.skip)
       and query.size == bytes.size
+    :list(query) => has_list_header(bytes, 4, query) and query.size == bytes.size
   }
 }
 
@@ -78,10 +91,12 @@ pub fn parse(bytes: [u8]) -> Request fails Malformed {
 
   // A reply is held to the size of the datagram that really arrived.
   claim if succeeds and result is :query(query) { query.size == bytes.size }
+  claim if succeeds and result is :list(query) { query.size == bytes.size }
 
   if bytes.size < header_size { fail :wrong_size }
   if not bytes.starts_with(magic) { fail :wrong_magic }
   if bytes[4] != version { fail :unknown_version }
+  if bytes[5] == list_query_kind { return :list(parse_list_query(bytes)) }
   serial = parse_serial(bytes[6..header_size]) else fail :bad_serial
   if bytes[5] == report_kind {
     :report(Report { serial, reading: parse_reading(bytes) else fail :wrong_size })

@@ -1,5 +1,6 @@
 import ./samples {
-  Answer, counters, query_bytes, read_reply, reading, report_bytes, total, with_byte,
+  Answer, counters, list_query_bytes, query_bytes, read_page, read_reply, reading, report_bytes,
+  total, with_byte,
 }
 
 fn sample_report() -> List<u8> { report_bytes("SN-1", reading(1, 2, 3)) }
@@ -67,4 +68,55 @@ test "a reply has room for a lifetime of more than 64 bits" {
   expect answer.lifetime.bytes_written == i128(most) * 100
   expect answer.lifetime.erase_cycles == i128(most - 1) * 100
   expect answer.lifetime.reallocated_blocks == i128(most - 2) * 100
+}
+
+test "a list query is read as it was written" (id: u32, total: U128) {
+  size: Size = each(135, 136, 1400)
+  for order in Order.all {
+    expect parse(list_query_bytes(u8(Int(order)), size: size, id: id))
+      == :list(ListQuery { id, order, bookmark: none, size })
+
+    bookmark = Bookmark { serial: "a", total: if order is :serial { u128.zero } else { total } }
+    expect parse(list_query_bytes(u8(Int(order)), "a", bookmark.total, size, id))
+      == :list(ListQuery { id, order, bookmark, size })
+  }
+}
+
+test "a list query has to be padded with zeros to the size of a reply with one row" {
+  expect parse(list_query_bytes(1)[..each(0..135)]) fails :wrong_size
+  expect parse(with_byte(list_query_bytes(1), each(47, 134, 1399), 1)) fails :bad_padding
+}
+
+test "a list query needs a known order, and a bookmark that suits it" {
+  expect parse(list_query_bytes(each(4, 255))) fails :unknown_order
+  expect parse(list_query_bytes(1, each("a b", "é", "a\0b", "\0a"))) fails :bad_serial
+
+  (order, serial) = each((0, "A"), (0, ""), (1, ""), (3, ""))
+  total = each(U128 { low: 1 }, U128 { high: 1 })
+  expect parse(list_query_bytes(u8(order), serial, total)) fails :bad_bookmark
+}
+
+test "a list reply repeats its query, and has each field of its page" (
+  id: u32,
+  drive_count: u64,
+  has_more: Bool,
+  is_shut_out: Bool,
+  sequence: u64,
+) {
+  rows = [
+    Row {
+      serial: "!2345678901234567890",
+      epoch_count: 100,
+      is_shut_out,
+      sequence,
+      lifetime: total(1 << 70),
+    },
+    Row { serial: "a", epoch_count: 1, is_shut_out: false, sequence: 0, lifetime: total(7) },
+  ]
+  page = Page { drive_count, has_more, rows: rows[..each(0..=2)] }
+  asked = list_query_bytes(2, "A", u128.max_value, 214, id)
+  :list(query) = parse(asked) else panic("it's a list query")
+  bytes = list_reply(query, page)
+  expect read_page(asked, bytes) == page
+  expect parse(bytes) fails :unknown_kind
 }

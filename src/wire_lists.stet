@@ -1,0 +1,113 @@
+// List queries and their replies.
+part of wire
+
+const list_header_size = header_size + 21  // What a reply repeats.
+const bare_page_size = list_header_size + 9
+const row_size = 79
+
+pub data ListQuery {
+  id: u32,
+  order: Order,
+  bookmark: Bookmark?,  // It's none at the beginning.
+  size: Size,
+} where size >= bare_page_size + row_size
+
+// How many rows its reply has room for.
+pub fn ListQuery.max_rows(self) -> Size {
+  claim 56 + 79 * result <= @size < 56 + 79 * (result + 1)
+
+  (@size - bare_page_size) / row_size
+}
+
+spec fn are_zeros(bytes: [u8]) -> Bool {
+  every byte in bytes { byte == 0 }
+}
+
+// README.md's layout, from the serial on.
+spec fn is_list_query(bytes: [u8]) -> Bool {
+  bytes.size >= 135
+    and bytes[30] <= 3
+    and (are_zeros(bytes[6..26]) or is_padded_serial(bytes[6..26]))
+    and (has_total_at(bytes, 31, 0) or (bytes[30] != 0 and not are_zeros(bytes[6..26])))
+    and are_zeros(bytes[47..])
+}
+
+spec fn order_number(order: Order) -> Int {
+  match order {
+    :serial => 0
+    :bytes => 1
+    :erases => 2
+    :blocks => 3
+  }
+}
+
+// Whether the first 47 bytes are this query's, with the given kind.
+spec fn has_list_header(bytes: [u8], kind: u8, query: ListQuery) -> Bool {
+  bytes.size >= 47
+    and bytes[..4] == "WEAR".bytes
+    and bytes[4] == 1
+    and bytes[5] == kind
+    and bytes.be32(26) == some(query.id)
+    and bytes[30] == order_number(query.order)
+    and if query.bookmark is some(last) {
+      bytes[6..26] == serial_field(last.serial)
+        and bytes.be64(31) == some(last.total.high)
+        and bytes.be64(39) == some(last.total.low)
+    } else {
+      are_zeros(bytes[6..26]) and has_total_at(bytes, 31, 0)
+    }
+}
+
+fn parse_list_query(bytes: [u8]) -> ListQuery fails Malformed {
+  if bytes.size < bare_page_size + row_size { fail :wrong_size }
+  order = Order.all.get(bytes[30]) else fail :unknown_order
+  total = U128 { high: bytes.load_be64(31), low: bytes.load_be64(39) }
+  field = bytes[6..header_size]
+  bookmark: Bookmark? = if field.all(byte => byte == 0) {
+    none
+  } else {
+    Bookmark { serial: parse_serial(field) else fail :bad_serial, total }
+  }
+
+  if total != u128.zero and (bookmark is none or order is :serial) { fail :bad_bookmark }
+  if bytes[list_header_size..].any(byte => byte != 0) { fail :bad_padding }
+  ListQuery { id: bytes.load_be32(26), order, bookmark, size: bytes.size }
+}
+
+fn list_header(kind: u8, query: ListQuery) -> List<u8> {
+  var bytes = concat([magic, [version, kind]])
+  if query.bookmark is some(last) { bytes.extend(last.serial) }
+  bytes.grow_to(header_size, 0)
+  bytes.put_be32(query.id)
+  bytes.push(u8(Int(query.order)))
+
+  total = query.bookmark?.total else u128.zero
+  bytes.put_be64(total.high)
+  bytes.put_be64(total.low)
+  bytes
+}
+
+pub fn list_reply(query: ListQuery, page: Page) -> List<u8> {
+  require page.rows.size <= query.max_rows()
+
+  claim result.size <= query.size
+
+  var bytes = list_header(list_reply_kind, query)
+  bytes.put_be64(page.drive_count)
+  bytes.push(if page.has_more { 1 } else { 0 })
+  for row in page.rows { bytes.extend(row_bytes(row)) }
+
+  bytes
+}
+
+fn row_bytes(row: Row) -> List<u8> {
+  var bytes = copy row.serial.bytes
+  bytes.grow_to(max_serial_size, 0)
+  bytes.put_be16(row.epoch_count)
+  bytes.push(if row.is_shut_out { 1 } else { 0 })
+  bytes.put_be64(row.sequence)
+  put_be128(edit bytes, row.lifetime.bytes_written)
+  put_be128(edit bytes, row.lifetime.erase_cycles)
+  put_be128(edit bytes, row.lifetime.reallocated_blocks)
+  bytes
+}
