@@ -10,7 +10,7 @@ import tasks
 import server/rules
 import server/saved_state
 import ./drives { Outcome, Report }
-import ./state { State, database }
+import ./state { Roster, State, database }
 import ./warnings { Warnings }
 import ./wire
 
@@ -31,11 +31,11 @@ type Inbox = concurrent fn(take queue.Request<Arrival>) -> queue.Response<Arriva
 
 // Runs until SIGTERM arrives or the socket fails, and then handles what it has already received.
 // Returns false if the socket failed.
-pub fn serve(socket: net.Socket, max_drives: Size) -> Bool {
-  (was_told_to_stop, _) = queue.Queue<Arrival>.new(max_backlog).with_handle(
+pub fn serve(socket: net.Socket, take roster: Roster, max_drives: Size) -> Bool {
+  (_, was_told_to_stop) = queue.Queue<Arrival>.new(max_backlog).with_handle(
     inbox => tasks.all(
+      () => handle_until_closed(socket, inbox, edit roster, max_drives),
       () => receive_until_stopped(socket, inbox),
-      () => handle_until_closed(socket, inbox, max_drives),
     )
   )
   was_told_to_stop
@@ -89,14 +89,14 @@ fn receive(socket: net.Socket, inbox: Inbox) -> Bool {
   }
 }
 
-fn handle_until_closed(socket: net.Socket, inbox: Inbox, max_drives: Size) {
+fn handle_until_closed(socket: net.Socket, inbox: Inbox, edit roster: Roster, max_drives: Size) {
   // Each batch is handled once, as it came from the queue, until that's closed or this is canceled.
   claim last queue.pop_many<Arrival> returned :done | :not_yet
   claim before queue.pop_many<Arrival>(_, _) {
     handle_batch.calls.size == queue.pop_many<Arrival>.calls.size
   }
 
-  claim before handle_batch(_, handled, limit, _) {
+  claim before handle_batch(_, handled, _, limit, _) {
     handle_batch.calls.size < queue.pop_many<Arrival>.calls.size
       and (last queue.pop_many<Arrival> returned :ok(popped) and handled == popped)
       and limit == max_drives
@@ -104,7 +104,7 @@ fn handle_until_closed(socket: net.Socket, inbox: Inbox, max_drives: Size) {
 
   var allowances = Allowances { far_behind: Warnings(), others: Warnings() }
   while queue.pop_many(inbox, max_batch_size) is :ok(batch) {
-    handle_batch(socket, batch, max_drives, edit allowances)
+    handle_batch(socket, batch, edit roster, max_drives, edit allowances)
   }
 }
 
@@ -116,6 +116,7 @@ spec fn reports_in(batch: [Arrival]) -> [Report] {
 fn handle_batch(
   socket: net.Socket,
   batch: [Arrival],
+  edit roster: Roster,
   max_drives: Size,
   edit allowances: Allowances,
 ) {
@@ -128,7 +129,7 @@ fn handle_batch(
   }
 
   claim save.calls.size == if reported.is_empty() { 0 } else { 1 }
-  claim before answer_queries(_, answered) {
+  claim before answer_queries(_, answered, _) {
     answered == batch and (reported.is_empty() or save returned _)
   }
 
@@ -143,9 +144,11 @@ fn handle_batch(
 
   if not reports.is_empty() { save(reports, senders, max_drives, edit allowances) }
 
-  if tasks.limit_waits(max_reply_time, () => answer_queries(socket, batch)) is :out_of_time {
-    allowances.others.log("couldn't send replies in time", [])
-  }
+  // Doing this for every batch leaves a list query with no backlog of edits to wait for.
+  roster.catch_up(database.state())
+
+  answering = tasks.limit_waits(max_reply_time, () => answer_queries(socket, batch, edit roster))
+  if answering is :out_of_time { allowances.others.log("couldn't send replies in time", []) }
 }
 
 // Reports that can't be saved are as good as lost on the way, and the next ones make up for them.
@@ -208,22 +211,32 @@ fn from_field(sender: net.Peer) -> (LogLine, LogLine) {
 
 type Answering = done | out_of_time
 
-fn answer_queries(socket: net.Socket, batch: [Arrival]) -> Answering {
+fn answer_queries(socket: net.Socket, batch: [Arrival], edit roster: Roster) -> Answering {
   // Until time runs out, each query gets one reply, sent to its sender. Nothing else gets any.
   spec asked = batch.filter(arrival => arrival.request is :query(_))
+  spec listed = batch.filter(arrival => arrival.request is :list(_))
   claim if result is :done {
-    answer.calls.size == asked.size
+    answer.calls.size == asked.size and answer_list.calls.size == listed.size
   } else {
-    last answer returned :out_of_time
+    (last answer returned :out_of_time) or (last answer_list returned :out_of_time)
   }
 
   claim before answer(_, asker, query) {
     asked.get(answer.calls.size) == some(Arrival { sender: asker, request: :query(query) })
   }
 
+  claim before answer_list(_, asker, query, _) {
+    listed.get(answer_list.calls.size) == some(Arrival { sender: asker, request: :list(query) })
+  }
+
   for arrival in batch {
-    :query(query) = arrival.request else continue
-    if answer(socket, arrival.sender, query) is :out_of_time { return :out_of_time }
+    answering = match arrival.request {
+      :report(_) => continue
+      :query(query) => answer(socket, arrival.sender, query)
+      :list(query) => answer_list(socket, arrival.sender, query, edit roster)
+    }
+
+    if answering is :out_of_time { return :out_of_time }
   }
 
   :done
@@ -246,5 +259,23 @@ fn answer(socket: net.Socket, asker: net.Peer, query: wire.Query) -> Answering {
 
   // Any datagram can be lost, so the asker has to be ready to ask again.
   sending = Udp.reply(socket, asker, wire.reply(query, database.state().epochs(query.serial)))
+  if sending is :timed_out | :canceled { :out_of_time } else { :done }
+}
+
+fn answer_list(
+  socket: net.Socket,
+  asker: net.Peer,
+  query: wire.ListQuery,
+  edit roster: Roster,
+) -> Answering {
+  claim never uses network except [Udp.reply]
+  claim Udp.reply.calls.size == 1
+  claim (result is :out_of_time) == (last Udp.reply returned :timed_out | :canceled)
+  claim before Udp.reply(_, to, bytes) { to == asker and bytes.size <= query.size }
+
+  // A write that was given up on may have reached the disk while an earlier reply was waiting.
+  roster.catch_up(database.state())
+  page = roster.ranking.page(query.order, query.bookmark, query.max_rows())
+  sending = Udp.reply(socket, asker, wire.list_reply(query, page))
   if sending is :timed_out | :canceled { :out_of_time } else { :done }
 }

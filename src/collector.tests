@@ -5,7 +5,7 @@ import system { FakeDisk, FakeEnv, FakeLog }
 import server/saved_state
 import ./drives { Lifetime, Serial }
 import ./fleet { Member, Step, is_at_most, play, serial_of }
-import ./samples { counters, query_bytes, reading, report_bytes, total }
+import ./samples { counters, list_query_bytes, query_bytes, reading, report_bytes, total }
 import ./state { Roster, State }
 
 // The highest totals that the table has had so far, for each Member.
@@ -56,7 +56,7 @@ fn collect(socket: net.Socket, run: fleet.Run) {
   tasks.cancel_when(
     () => send_all(run),
     () => {
-      _ = tasks.all(() => serve(socket, max_drives: 2), note_peaks)
+      _ = tasks.all(() => serve(socket, Roster(database.state()), max_drives: 2), note_peaks)
     },
   )
 }
@@ -96,7 +96,7 @@ fn serve_during(send: concurrent fn(net.Socket)) -> Bool? {
   :ok(client) = Udp.connect("127.0.0.1", 9125) else panic("the network has no faults")
   tasks.cancel_when(
     () => {
-      was_told_to_stop = serve(socket, max_drives: 2)
+      was_told_to_stop = serve(socket, Roster(database.state()), max_drives: 2)
       if tasks.is_canceled() { none } else { some(was_told_to_stop) }
     },
     () => {
@@ -252,9 +252,26 @@ test "replies that can't be sent hold up neither a report nor a shutdown" {
 
 fn count_replies(client: net.Socket) -> Int {
   var count = 0, bytes = List<u8>()
-  while tasks.limit_waits(1s, () => Udp.receive(client, edit bytes, 82)) is :ok(_, _) { count += 1 }
+  while tasks.limit_waits(1s, () => Udp.receive(client, edit bytes, 1400)) is :ok(_, _) {
+    count += 1
+  }
 
   count
+}
+
+test "replies to both kinds of query share their batch's time" {
+  with Udp = CloggedSocket {}, Disk = SlowDisk {}, saved_state.Store = database.open_in("data") {
+    _ = serve_during(client => {
+      send_wear(client, 10)  // The queries queue up behind this, and make one batch.
+      send_queries(client, 1, reply_takes: 100ms)
+      for _ in 0..5 {
+        expect Udp.write(client, list_query_bytes(1, "~", id: 100)) is :sent
+      }
+
+      _ = tasks.sleep(21s)
+      expect count_replies(client) == 2
+    })
+  }
 }
 
 test "replies may wait a little, and those that run out of time are dropped and logged" {

@@ -1,13 +1,16 @@
 // These tests run the real main on a simulated network, disk and clock.
 import tasks
+import u128 { U128 }
 import server/scenarios {
   Checkpoint, checkpoint, power_loss, run_command, send_sigterm, set_disk_fault, start, stored_rows,
   udp_connect_to, wait, write_bytes,
 }
-import ./drives { Counters, Reading }
-import ./model { Model }
+import ./drives { Counters, Lifetime, Reading }
+import ./listing { Order, Page, Row }
+import ./model { Model, bookmark_of, plain_page }
 import ./samples {
-  Answer, counters, only_bytes, query_bytes, read_reply, reading, report_bytes, total, with_byte,
+  Answer, counters, list_query_bytes, only_bytes, query_bytes, read_page, read_reply, reading,
+  report_bytes, total, with_byte,
 }
 
 with scenarios
@@ -559,6 +562,7 @@ test "whatever fails during a rebuild, a total that was seen stays, and resendin
     was_saved = after.epochs == [counters(10), counters(5)]
     was_dropped = after.epochs == [counters(10)]
     expect was_saved or (was_dropped and seen?.lifetime != total(15))
+    expect ask_page(1).rows.map(row => row.lifetime) == [after.lifetime]
 
     for sent in [reading(2, 1, 5), reading(1, 7, 10)] { report("a", sent) }
     expect ask("a").epochs == [counters(10), counters(5)]
@@ -622,8 +626,159 @@ test "replies and the log agree with a plain model, through batches and power fa
           epochs,
         }
       }
+
+      for order in Order.all {
+        expect ask_page(u8(Int(order))) == plain_page(model.rows(), order, none, 17)
+      }
     }
 
     expect drive_lines(since) == lines
+  })
+}
+
+fn ask_page(order: u8, serial: Str = "", total: U128 = u128.zero, size: Size = 1400) -> Page {
+  query = list_query_bytes(order, serial, total, size, id: 77)
+  read_page(query, send("operator", query, 10s))
+}
+
+// A page's serials, and then "..." if more follow.
+fn outline(page: Page) -> Text {
+  page.rows.map(row => row.serial).join(" ") + if page.has_more { " ..." } else { "" }
+}
+
+// A power-on count, a sequence number, bytes written, erase cycles and reallocated blocks.
+type Wear = (u32, u64, u64, u64, u64)
+
+fn report_wear(serial: Str, reports: [Wear]) {
+  for (power_ons, sequence, bytes_written, erase_cycles, reallocated_blocks) in reports {
+    worn = Counters { bytes_written, erase_cycles, reallocated_blocks }
+    report(serial, Reading { sequence, power_ons, counters: worn })
+  }
+}
+
+fn report_four_drives() {
+  report_wear("B", [(40, 1, 5000, 12, 3), (1, 2, 300, 1, 0)])
+  report_wear("a", [(1, 7, 5300, 2, 9)])
+  report_wear("A", [(1, 4, 100, 50, 0)])
+  report_wear("AA", [(3, 9, 5200, 13, 0)])
+}
+
+test "with no drives, a page is empty in every order" {
+  with_server(() => {
+    for order in 0..4 {
+      expect send("operator", list_query_bytes(u8(order))).size == 56
+      expect ask_page(u8(order)) == Page { drive_count: 0, has_more: false, rows: [] }
+    }
+
+    expect stored_rows("drives").is_empty()
+  })
+}
+
+test "drives are listed by serial, or by a total with ties by serial, and nothing is changed" {
+  with_server(() => {
+    report_four_drives()
+    before = stored_rows()
+    for order, serials in ["A AA B a", "B a AA A", "A AA B a", "a B A AA"] {
+      page = ask_page(u8(order))
+      expect outline(page) == serials and page.drive_count == 4
+      expect send("operator", list_query_bytes(u8(order))).size == 372
+    }
+
+    lifetime = Lifetime { bytes_written: 5300, erase_cycles: 13, reallocated_blocks: 3 }
+    expect ask_page(1).rows[0]
+      == Row { serial: "B", epoch_count: 2, is_shut_out: false, sequence: 2, lifetime }
+    expect stored_rows() == before
+  })
+}
+
+test "a page has the rows that fit, from just after its bookmark" {
+  with_server(() => {
+    report_four_drives()
+    for size in [135, 213] {
+      expect send("operator", list_query_bytes(1, size: size)).size == 135
+      expect outline(ask_page(1, size: size)) == "B ..."
+    }
+
+    expect outline(ask_page(1, "B", U128 { low: 5300 }, 214)) == "a AA ..."
+    expect outline(ask_page(1, "a", U128 { low: 5300 }, 214)) == "AA A"
+    expect outline(ask_page(1, "ZZ", U128 { low: 5250 })) == "AA A"
+    expect ask_page(1, "A", U128 { low: 100 }) == Page { drive_count: 4, has_more: false, rows: [] }
+    expect outline(ask_page(1, "A", u128.max_value)) == "B a AA A"
+    expect outline(ask_page(0, "AB")) == "B a"
+  })
+}
+
+// The serials that follow this page, in a walk by bytes written with one row to a page.
+fn rest_of_walk(take page: Page) -> List<Text> {
+  var serials = List<Text>()
+  while page.has_more {
+    last = bookmark_of(page.rows[0], :bytes)
+    page = ask_page(1, last.serial, last.total, 135)
+    serials.push(page.rows[0].serial)
+  }
+
+  serials
+}
+
+test "a walk lists no drive twice when totals rise, and misses only one that passed it" {
+  with_server(() => {
+    report_four_drives()
+    first = ask_page(1, size: 135)
+    expect outline(first) == "B ..."
+    report_wear("B", [(1, 3, 400, 1, 0)])
+    report_wear("A", [(1, 5, 9000, 50, 0)])
+    expect rest_of_walk(first) == ["a", "AA"]
+
+    again = ask_page(1, size: 135)
+    expect outline(again) == "A ..." and rest_of_walk(again) == ["B", "a", "AA"]
+  })
+}
+
+test "a malformed list query gets no reply and is logged, and only a list query may lack a serial" {
+  with_server(() => {
+    report_four_drives()
+    malformed: List<(List<u8>, Text)> = [
+      (list_query_bytes(1, size: 134), "wrong_size"),
+      (list_query_bytes(4), "unknown_order"),
+      (list_query_bytes(0, "A", U128 { low: 1 }), "bad_bookmark"),
+      (list_query_bytes(1, "", U128 { low: 1 }), "bad_bookmark"),
+      (with_byte(list_query_bytes(1), 1399, 1), "bad_padding"),
+      (send("operator", list_query_bytes(1)), "bad_serial"),
+      (send("operator", list_query_bytes(0, "A")), "unknown_kind"),
+      (report_bytes("", reading(1, 1, 1)), "bad_serial"),
+      (query_bytes(""), "bad_serial"),
+    ]
+    for (bytes, reason) in malformed {
+      since = checkpoint()
+      expect send("stranger", bytes, 5s).is_empty()
+      expect since.was_logged("rejected a datagram reason=\"{reason}\"")
+    }
+  })
+}
+
+test "a page waits for earlier reports, and shows only those that were saved" {
+  with_server(() => {
+    set_disk_fault(:slow(2s))
+    report("a", reading(1, 7, 10))
+    report("b", reading(1, 7, 20))
+    saved = ask_page(1)
+    expect outline(saved) == "b a"
+
+    set_disk_fault(:full)
+    report("a", reading(2, 7, 30))
+    report("c", reading(1, 7, 40))
+    expect ask_page(1) == saved
+  })
+}
+
+test "a row agrees with a query after a write whose outcome is unknown" {
+  with_server(() => {
+    report("a", reading(1, 7, 10))
+    set_disk_fault(each(:error, :slow(1h)))
+    report("a", reading(2, 7, 20))
+    wait(2m)
+    set_disk_fault(:ok)
+    wait(2h)
+    expect ask_page(1).rows.map(row => row.lifetime) == [ask("a").lifetime]
   })
 }

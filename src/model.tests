@@ -1,7 +1,7 @@
 // A plain collector, written from README.md and NOTES.md, for the real one to be compared with. It
 // has no secret, so nothing that agrees with it can give one away. It has no limit on epochs.
 import u128
-import ./drives { Counters, Lifetime, Reading }
+import ./drives { Counters, Lifetime, Reading, Serial }
 import ./listing { Bookmark, Order, Page, Row }
 
 // Each drive's epochs, and each epoch's readings, oldest first.
@@ -62,7 +62,17 @@ pub fn Model.lifetime(self, serial: Str) -> Lifetime {
   total
 }
 
-fn bookmark_of(row: Row, order: Order) -> Bookmark {
+pub fn Model.rows(self) -> List<Row> {
+  @histories.map((serial, epochs) => Row {
+    serial: Serial.of(serial) else panic("it's a serial"),
+    epoch_count: u16(epochs.size),
+    is_shut_out: false,
+    sequence: highest(epochs.flat_map(readings => readings.map(it => it.sequence))),
+    lifetime: @lifetime(serial),
+  })
+}
+
+pub fn bookmark_of(row: Row, order: Order) -> Bookmark {
   totals = [
     0,
     row.lifetime.bytes_written,
