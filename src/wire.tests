@@ -119,4 +119,66 @@ test "a list reply repeats its query, and has each field of its page" (
   bytes = list_reply(query, page)
   expect read_page(asked, bytes) == page
   expect parse(bytes) fails :unknown_kind
+  expect list_query(query) == asked
+}
+
+fn worn_row(serial: Serial, wear: i128) -> Row {
+  Row {
+    serial,
+    epoch_count: 100,
+    is_shut_out: true,
+    sequence: u64.max_value(),
+    lifetime: total(wear),
+  }
+}
+
+// It has room for two rows.
+const after_b = ListQuery {
+  id: 77,
+  order: :blocks,
+  bookmark: Bookmark { serial: "B", total: U128 { high: 1 } },
+  size: 214,
+}
+
+fn reply_with(rows: [Row], has_more: Bool = false) -> List<u8> {
+  list_reply(after_b, Page { drive_count: 9, has_more, rows })
+}
+
+test "a list reply is read as it was written" {
+  both = [worn_row("C", 1 << 64), worn_row("A", 5)]
+  (rows, has_more) =
+    each((both[..0], false), (both[..1], false), (both[..], false), (both[..], true))
+  expect parse_list_reply(after_b, reply_with(rows, has_more))
+    == Page { drive_count: 9, has_more, rows }
+}
+
+test "a list reply has to repeat its query, and have whole rows that fit" {
+  good = reply_with([worn_row("C", 7), worn_row("A", 5)])
+  for at in 0..47 {
+    expect parse_list_reply(after_b, with_byte(good, at, good[at] ^ 1)) is none
+  }
+
+  for size in [0, 47, 55, 57, 134, 213] { expect parse_list_reply(after_b, good[..size]) is none }
+
+  expect parse_list_reply(after_b, good + [0]) is none
+  expect parse_list_reply(after_b, good + row_bytes(worn_row("D", 1))) is none
+}
+
+test "a list reply with a field that no collector would send is ignored" {
+  // These are the page's flag, and the row's serial, padding, epochs, flag and first total.
+  (at, byte) = each((55, 2), (56, 0), (56, 9), (75, 65), (77, 0), (77, 101), (78, 2), (87, 128))
+  expect parse_list_reply(after_b, with_byte(reply_with([worn_row("C", 7)]), at, u8(byte))) is none
+}
+
+test "a list reply that could make a walk repeat a drive, or stand still, is ignored" {
+  for bytes in [
+    reply_with([worn_row("B", 1 << 64)]),
+    reply_with([worn_row("C", (1 << 64) + 1)]),
+    reply_with([worn_row("C", 7), worn_row("C", 7)]),
+    reply_with([worn_row("C", 7), worn_row("A", 7)]),
+    reply_with([], has_more: true),
+    reply_with([worn_row("C", 7)], has_more: true),
+  ] {
+    expect parse_list_reply(after_b, bytes) is none
+  }
 }

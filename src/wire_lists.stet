@@ -87,6 +87,12 @@ fn list_header(kind: u8, query: ListQuery) -> List<u8> {
   bytes
 }
 
+pub fn list_query(query: ListQuery) -> List<u8> {
+  var bytes = list_header(list_query_kind, query)
+  bytes.grow_to(query.size, 0)
+  bytes
+}
+
 pub fn list_reply(query: ListQuery, page: Page) -> List<u8> {
   require page.rows.size <= query.max_rows()
 
@@ -110,4 +116,56 @@ fn row_bytes(row: Row) -> List<u8> {
   put_be128(edit bytes, row.lifetime.erase_cycles)
   put_be128(edit bytes, row.lifetime.reallocated_blocks)
   bytes
+}
+
+// Returns none for anything but a well-formed reply to this query.
+pub fn parse_list_reply(query: ListQuery, bytes: [u8]) -> Page? {
+  if not bare_page_size <= bytes.size <= query.size { return none }
+  if (bytes.size - bare_page_size) % row_size != 0 { return none }
+  if bytes[..list_header_size] != list_header(list_reply_kind, query) { return none }
+
+  var rows = List<Row>(), previous = query.bookmark
+  for at in bare_page_size..bytes.size by row_size {
+    row = try parse_row(bytes[at..at + row_size])
+    position = row.bookmark(query.order)
+    if previous is some(last) and position.rank() <= last.rank() { return none }
+    previous = position
+    rows.push(row)
+  }
+
+  has_more = try parse_flag(bytes[55])
+  if has_more and rows.size < query.max_rows() { return none }
+  Page { drive_count: try bytes.be64(47), has_more, rows }
+}
+
+fn parse_row(bytes: [u8]) -> Row? {
+  require bytes.size == row_size
+
+  epoch_count = try bytes.be16(20)
+  if not 1 <= epoch_count <= drives.max_epochs { return none }
+  Row {
+    serial: try parse_serial(bytes[..max_serial_size]),
+    epoch_count,
+    is_shut_out: try parse_flag(bytes[22]),
+    sequence: try bytes.be64(23),
+    lifetime: Lifetime {
+      bytes_written: try parse_total(bytes, 31),
+      erase_cycles: try parse_total(bytes, 47),
+      reallocated_blocks: try parse_total(bytes, 63),
+    },
+  }
+}
+
+fn parse_flag(byte: u8) -> Bool? {
+  match byte {
+    0 => false
+    1 => true
+    else => none
+  }
+}
+
+// No drive's epochs can add up to 2^127.
+fn parse_total(bytes: [u8], at: Size) -> i128? {
+  high = try Int.of(try bytes.be64(at))
+  (i128(high) << 64) + try bytes.be64(at + 8)
 }
