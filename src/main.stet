@@ -1,21 +1,27 @@
 // wear-collector --listen HOST:PORT [--data DIR] [--max-drives N]
+// wear-collector list --from HOST:PORT [--by serial|bytes|erases|blocks] [--top N] [--at-least N]
 //
 // A UDP server that collects the wear counters of storage drives. README.md has the datagrams.
 import cli
 import net
 import serving
+import settings
 import system
+import u128 { U128 }
 import server/saved_state
 import ./collector
+import ./list_command
+import ./listing { Order }
 import ./state { Roster, database }
 
-// The only datagrams that are ever sent are answers to queries, and only reports change the table.
+// The collector sends nothing but answers to queries, and only reports change the table.
 claim never uses network except [
   net.listen_udp,
   LocalPort,
   Udp.receive,
   collector.answer,
   collector.answer_list,
+  list_command.run,
 ]
 
 claim never uses saved_state.Database.change except [collector.save]
@@ -27,11 +33,30 @@ claim never uses collector.answer_queries except [collector.handle_batch]
 claim never uses collector.save except [collector.handle_batch]
 claim never uses collector.handle_batch except [collector.handle_until_closed]
 
-data Options is cli.Cli {
-  listen: net.Address,         // where to receive datagrams
-  data: cli.File?,             // the folder that holds the table of drives (data by default)
-  max_drives: Size = 100_000,  // how many drives the table may hold
+const default_max_drives = 100_000
+
+data Options {
+  listen: net.Address?,  // where to receive datagrams (required, without a command)
+  data: cli.File?,       // the folder that holds the table of drives (data by default)
+  max_drives: Size?,     // how many drives the table may hold (100000 by default)
+  command: Command?,
 }
+  where command is none or (listen is none and data is none and max_drives is none),
+    "list takes none of the collector's options"
+
+Options is cli.Cli { command as "COMMAND" }
+
+type Command =
+  | list(ListOptions)  // print a running collector's drives, most worn first
+
+data ListOptions {
+  from: settings.Peer,  // the collector to ask
+  by: Order = :bytes,   // the order to print them in
+  top: Size?,           // print only the first N
+  at_least: U128?,      // print only those whose chosen total is N or more
+} where by is not :serial or at_least is none, "--at-least needs a total, and not --by serial"
+
+ListOptions is cli.Cli { by as "--by", at_least as "--at-least N" }
 
 type SocketFailed {}
 
@@ -50,13 +75,23 @@ fn serve_until_stopped(address: net.Address, max_drives: Size) {
   if not collector.serve(socket, roster, max_drives) { fail SocketFailed {} }
 }
 
+fn collect(address: net.Address, data: Path, max_drives: Size) {
+  claim never uses list_command.run
+
+  system.private_file_modes()
+  with saved_state.Store = database.open_in(data) {
+    database.upkeep().run(() => serve_until_stopped(address, max_drives))
+  }
+}
+
 // The exit code is 2 for a bad option, 3 if the data is in use, 4 if it's damaged, and 1 for any
 // other failure.
 fn main() {
-  system.private_file_modes()
   options = cli.read<Options>("wear-collector")
-  data: Path = options.data?.path() else "data"
-  with saved_state.Store = database.open_in(data) {
-    database.upkeep().run(() => serve_until_stopped(options.listen, options.max_drives))
+  if options.command is some(:list(asked)) {
+    return list_command.run(asked.from, asked.by, asked.at_least else u128.zero, asked.top)
   }
+
+  address = options.listen else fail cli.invalid("wear-collector", "--listen is needed")
+  collect(address, options.data?.path() else "data", options.max_drives else default_max_drives)
 }
