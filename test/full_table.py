@@ -1,5 +1,5 @@
 #!/usr/bin/env python3
-"""Fills the built collector's table over real sockets, kills it, and reads every drive back.
+"""Fills the built collector's table over real sockets, kills it, and reads and lists every drive.
 
 The test runner sets PROGRAM and PORT, and starts this in an empty folder.
 """
@@ -8,6 +8,7 @@ import os
 import socket
 import struct
 import subprocess
+import time
 
 DRIVES = 100_000  # the default limit
 EPOCHS = 100
@@ -64,6 +65,26 @@ def check():
     assert ask(f"SN-{DRIVES}") == ((0, 0, 0), []), "one drive too many was let in"
 
 
+def check_largest_page():
+    query = (header(4, "") + struct.pack(">IB", next(query_ids), 1)).ljust(LARGEST_DATAGRAM, b"\0")
+    client.sendto(query, ADDRESS)
+    reply = client.recv(65_535)
+    assert reply[:56] == header(5, "") + query[26:47] + struct.pack(">QB", DRIVES, 1)
+    serials = [reply[at : at + 20].rstrip(b"\0").decode() for at in range(56, len(reply), 79)]
+    assert serials == ["worn"] + [f"SN-{DRIVES - n}" for n in range(1, 828)]
+
+
+def check_list():
+    worn = f"worn\t{EPOCHS}\t" + f"{MOST * EPOCHS}\t" * 3 + f"{EPOCHS - 1}\tshut_out"
+    others = [f"SN-{number}\t1\t{number}\t2\t3\t1\tok" for number in range(DRIVES - 1, 0, -1)]
+    for order, lines in ("bytes", others), ("erases", sorted(others)):
+        command = [os.environ["PROGRAM"], "list", "--from", "%s:%d" % ADDRESS, "--by", order]
+        began = time.monotonic()
+        printed = subprocess.run(command, capture_output=True, text=True, check=True).stdout
+        assert time.monotonic() - began < 10
+        assert printed.splitlines()[1:] == [worn] + lines
+
+
 def check_folder():
     """The secret is saved with the table, so no other user may read it."""
     assert os.listdir(FOLDER) and not os.path.exists("data")
@@ -75,6 +96,7 @@ os.umask(0)
 server = start()
 try:
     fill()
+    check_list()
     server.kill()
     server.wait()
 
@@ -82,6 +104,8 @@ try:
     client.sendto(b"\xff" * LARGEST_DATAGRAM, ADDRESS)
     client.sendto(b"", ADDRESS)
     check()
+    check_largest_page()
+    check_list()
     server.terminate()
     assert server.wait(10) == 0
     check_folder()
