@@ -273,9 +273,7 @@ fn answer_list(
   claim (result is :out_of_time) == (last Udp.reply returned :timed_out | :canceled)
   claim before Udp.reply(_, to, bytes) { to == asker and bytes.size <= query.size }
 
-  // A write that was given up on may have reached the disk while an earlier reply was waiting.
-  roster.catch_up(database.state())
-  page = roster.ranking.page(query.order, query.bookmark, query.max_rows())
+  page = roster.page(database.state(), query.order, query.bookmark, query.max_rows())
   sending = Udp.reply(socket, asker, wire.list_reply(query, page))
   if sending is :timed_out | :canceled { :out_of_time } else { :done }
 }

@@ -335,9 +335,8 @@ test "a roster catches up with the saved table, however many edits it has missed
     save_reports(["SN-00000", "idle"], reading(1, 7, 10))
     var roster = Roster(database.state())
     save_reports(serials, reading(2, 1, 20))
-    roster.catch_up(database.state())
 
-    page = roster.ranking.page(:bytes, none, 100_000)
+    page = roster.page(database.state(), :bytes, none, 100_000)
     expect page.rows.map(row => row.serial) == serials + ["idle"]
     expect page.rows.map(row => row.lifetime)
       == [total(30)] + List.filled(serials.size - 1, total(20)) + [total(10)]

@@ -73,3 +73,18 @@ test "a page is what sorting each drive's latest row would give" (
     }
   }
 }
+
+test "pages stay right through many more changes than may be put off" {
+  var ranking = Ranking(), latest = Map<Serial, Row>()
+  for step in 0..3 * max_pending {
+    serial = Serial.of("SN-{step * 7 % 1000}") else panic("that's a serial")
+    row = Row(serial, Drive(reading(u64(step), 1, u64(step % 13))))
+    ranking.put(row)
+    latest[serial] = row
+    expect ranking.by_order.all(ranks => ranks.pending.size < max_pending)
+  }
+
+  for order in Order.all {
+    expect ranking.page(order, none, 1000) == plain_page(latest.values(), order, none, 1000)
+  }
+}

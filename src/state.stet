@@ -5,7 +5,7 @@ import siphash
 import server/saved_state
 import server/store
 import ./drives { Counters, Drive, Outcome, Report, Serial }
-import ./listing { Ranking, Row }
+import ./listing { Bookmark, Order, Page, Ranking, Row }
 
 type Secret = [u8; 16]
 
@@ -97,7 +97,7 @@ pub fn State.epochs(self, serial: Serial) -> List<Counters> uses nothing {
 
 // The saved drives in a listing's orders, as of some position in the table's history. The store's
 // own indexes would be simpler, but they make reports take three times as long.
-pub type Roster { pub readonly ranking: Ranking, position: Int }
+pub type Roster { ranking: Ranking, position: Int }
 
 pub fn Roster.new(saved: State) -> Roster {
   var ranking = Ranking()
@@ -114,6 +114,17 @@ pub fn Roster.catch_up(edit self, saved: State) {
   })
 
   if is_caught_up { @position = saved.drives.watch_position() } else { self = Roster(saved) }
+}
+
+pub fn Roster.page(
+  edit self,
+  saved: State,
+  order: Order,
+  bookmark: Bookmark?,
+  max_rows: Size,
+) -> Page {
+  @catch_up(saved)
+  @ranking.page(order, bookmark, max_rows)
 }
 
 // Every drive is still there, with no total lower and no closed epoch changed.
