@@ -271,7 +271,17 @@ fn answer_list(
   claim never uses network except [Udp.reply]
   claim Udp.reply.calls.size == 1
   claim (result is :out_of_time) == (last Udp.reply returned :timed_out | :canceled)
-  claim before Udp.reply(_, to, bytes) { to == asker and bytes.size <= query.size }
+  claim before Udp.reply(_, to, bytes) {
+    to == asker
+      and bytes.size <= query.size
+      and (last Roster.page(_, followed, order, bookmark, max_rows) returned page
+        and (last saved_state.Database<State>.state returned saved
+          and identical(followed, saved.value))
+        and order == query.order
+        and bookmark == query.bookmark
+        and max_rows == query.max_rows()
+        and bytes == wire.list_reply(query, page))
+  }
 
   page = roster.page(database.state(), query.order, query.bookmark, query.max_rows())
   sending = Udp.reply(socket, asker, wire.list_reply(query, page))

@@ -111,6 +111,8 @@ pub fn Ranking.put(edit self, row: Row) {
 
 // The first drives that come after the bookmark, or the first of all if there's none.
 pub fn Ranking.page(edit self, order: Order, bookmark: Bookmark?, max_rows: Size) -> Page {
+  claim result.rows.size <= max_rows
+
   @by_order[Int(order)].settle()
   all = @by_order[Int(order)].settled.iter()
   rest = if bookmark is some(last) { all.greater_than(last.rank()) } else { all }

@@ -123,6 +123,8 @@ pub fn Roster.page(
   bookmark: Bookmark?,
   max_rows: Size,
 ) -> Page {
+  claim result.rows.size <= max_rows
+
   @catch_up(saved)
   @ranking.page(order, bookmark, max_rows)
 }

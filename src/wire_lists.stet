@@ -43,10 +43,14 @@ spec fn order_number(order: Order) -> Int {
 
 // Whether the first 47 bytes are this query's, with the given kind.
 spec fn has_list_header(bytes: [u8], kind: u8, query: ListQuery) -> Bool {
-  bytes.size >= 47
+  has_list_fields(bytes, query)
     and bytes[..4] == "WEAR".bytes
     and bytes[4] == 1
     and bytes[5] == kind
+}
+
+spec fn has_list_fields(bytes: [u8], query: ListQuery) -> Bool {
+  bytes.size >= 47
     and bytes.be32(26) == some(query.id)
     and bytes[30] == order_number(query.order)
     and if query.bookmark is some(last) {
@@ -59,6 +63,9 @@ spec fn has_list_header(bytes: [u8], kind: u8, query: ListQuery) -> Bool {
 }
 
 fn parse_list_query(bytes: [u8]) -> ListQuery fails Malformed {
+  claim succeeds == is_list_query(bytes)
+  claim if succeeds { result.size == bytes.size and has_list_fields(bytes, result) }
+
   if bytes.size < bare_page_size + row_size { fail :wrong_size }
   order = Order.all.get(bytes[30]) else fail :unknown_order
   total = U128 { high: bytes.load_be64(31), low: bytes.load_be64(39) }
@@ -75,6 +82,8 @@ fn parse_list_query(bytes: [u8]) -> ListQuery fails Malformed {
 }
 
 fn list_header(kind: u8, query: ListQuery) -> List<u8> {
+  claim result.size == 47 and has_list_header(result, kind, query)
+
   var bytes = concat([magic, [version, kind]])
   if query.bookmark is some(last) { bytes.extend(last.serial) }
   bytes.grow_to(header_size, 0)
@@ -88,25 +97,63 @@ fn list_header(kind: u8, query: ListQuery) -> List<u8> {
 }
 
 pub fn list_query(query: ListQuery) -> List<u8> {
+  claim result.size == query.size and has_list_header(result, 4, query) and are_zeros(result[47..])
+
   var bytes = list_header(list_query_kind, query)
   bytes.grow_to(query.size, 0)
   bytes
+}
+
+spec fn flag(is_set: Bool) -> Int {
+  if is_set { 1 } else { 0 }
+}
+
+// Whether these are the 79 bytes that README.md gives for a row.
+spec fn is_row(bytes: [u8], row: Row) -> Bool {
+  bytes.size == 79
+    and bytes[..20] == serial_field(row.serial)
+    and bytes.be16(20) == some(row.epoch_count)
+    and bytes[22] == flag(row.is_shut_out)
+    and bytes.be64(23) == some(row.sequence)
+    and has_total_at(bytes, 31, row.lifetime.bytes_written)
+    and has_total_at(bytes, 47, row.lifetime.erase_cycles)
+    and has_total_at(bytes, 63, row.lifetime.reallocated_blocks)
+}
+
+spec fn starts_list_reply(bytes: [u8], query: ListQuery, page: Page) -> Bool {
+  bytes.size >= 56
+    and has_list_header(bytes[..47], 5, query)
+    and bytes.be64(47) == some(page.drive_count)
+    and bytes[55] == flag(page.has_more)
+}
+
+// Whether these are the only rows after the first 56 bytes.
+spec fn has_rows(bytes: [u8], rows: [Row]) -> Bool {
+  bytes.size == 56 + 79 * rows.size
+    and every i, row in rows { is_row(bytes[56 + 79 * i..135 + 79 * i], row) }
 }
 
 pub fn list_reply(query: ListQuery, page: Page) -> List<u8> {
   require page.rows.size <= query.max_rows()
 
   claim result.size <= query.size
+  claim starts_list_reply(result, query, page) and has_rows(result, page.rows)
 
   var bytes = list_header(list_reply_kind, query)
   bytes.put_be64(page.drive_count)
   bytes.push(if page.has_more { 1 } else { 0 })
-  for row in page.rows { bytes.extend(row_bytes(row)) }
+  for at, row in page.rows {
+    invariant starts_list_reply(bytes, query, page) and has_rows(bytes, page.rows[..at])
+
+    bytes.extend(row_bytes(row))
+  }
 
   bytes
 }
 
 fn row_bytes(row: Row) -> List<u8> {
+  claim is_row(result, row)
+
   var bytes = copy row.serial.bytes
   bytes.grow_to(max_serial_size, 0)
   bytes.put_be16(row.epoch_count)
@@ -120,12 +167,22 @@ fn row_bytes(row: Row) -> List<u8> {
 
 // Returns none for anything but a well-formed reply to this query.
 pub fn parse_list_reply(query: ListQuery, bytes: [u8]) -> Page? {
+  claim if result is some(page) {
+    starts_list_reply(bytes, query, page) and has_rows(bytes, page.rows)
+  }
+
+  claim if result is some(page) and page.has_more { page.rows.size == query.max_rows() }
+
   if not bare_page_size <= bytes.size <= query.size { return none }
   if (bytes.size - bare_page_size) % row_size != 0 { return none }
   if bytes[..list_header_size] != list_header(list_reply_kind, query) { return none }
 
   var rows = List<Row>(), previous = query.bookmark
-  for at in bare_page_size..bytes.size by row_size {
+  for done in 0..(bytes.size - bare_page_size) / row_size {
+    invariant rows.size == done
+    invariant every i, row in rows { is_row(bytes[56 + 79 * i..135 + 79 * i], row) }
+
+    at = bare_page_size + done * row_size
     row = try parse_row(bytes[at..at + row_size])
     position = row.bookmark(query.order)
     if previous is some(last) and position.rank() <= last.rank() { return none }
@@ -140,6 +197,8 @@ pub fn parse_list_reply(query: ListQuery, bytes: [u8]) -> Page? {
 
 fn parse_row(bytes: [u8]) -> Row? {
   require bytes.size == row_size
+
+  claim if result is some(row) { is_row(bytes, row) }
 
   epoch_count = try bytes.be16(20)
   if not 1 <= epoch_count <= drives.max_epochs { return none }
@@ -166,6 +225,8 @@ fn parse_flag(byte: u8) -> Bool? {
 
 // No drive's epochs can add up to 2^127.
 fn parse_total(bytes: [u8], at: Size) -> i128? {
+  claim if result is some(total) { total >= 0 and has_total_at(bytes, at, total) }
+
   high = try Int.of(try bytes.be64(at))
   (i128(high) << 64) + try bytes.be64(at + 8)
 }
