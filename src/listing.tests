@@ -1,5 +1,3 @@
-import u128
-import ./model { plain_page }
 import ./samples { reading, total }
 
 test "a row has a drive's epochs, its highest accepted sequence number and its lifetime" {
@@ -8,83 +6,4 @@ test "a row has a drive's epochs, its highest accepted sequence number and its l
 
   expect Row("a", drive)
     == Row { serial: "a", epoch_count: 2, is_shut_out: false, sequence: 7, lifetime: total(13) }
-}
-
-// Serials that begin alike or are at the ends of the range, and totals on both sides of 64 bits.
-// There are few of each, so that they often tie.
-const serials: List<Serial> = [
-  "!", "A", "A!", "AA", "B", "a", "~~~~~~~~~~~~~~~~~~~!", "~~~~~~~~~~~~~~~~~~~~",
-]
-
-const totals: List<i128> = [
-  0,
-  1,
-  2,
-  1 << 63,
-  (1 << 64) - 1,
-  1 << 64,
-  (1 << 64) + 1,
-  100 * ((1 << 64) - 1),
-]
-
-type Pick = Int where 0 <= it < 8
-
-data Sketch { serial: Pick, bytes: Pick, erases: Pick, blocks: Pick, sequence: u64 }
-
-fn Sketch.row(self) -> Row {
-  lifetime = Lifetime {
-    bytes_written: totals[@bytes],
-    erase_cycles: totals[@erases],
-    reallocated_blocks: totals[@blocks],
-  }
-
-  Row {
-    serial: serials[@serial],
-    epoch_count: 1,
-    is_shut_out: false,
-    sequence: @sequence,
-    lifetime,
-  }
-}
-
-test "a page is what sorting each drive's latest row would give" (
-  sketches: List<Sketch>,
-  marked_serial: Pick,
-  marked_total: Pick,
-  max_rows: Pick,
-) {
-  var ranking = Ranking(), latest = Map<Serial, Row>()
-  for row in sketches.map(it => it.row()) {
-    ranking.put(row)
-    latest[row.serial] = row
-  }
-
-  serial = serials[marked_serial]
-  bookmarks: List<Bookmark?> = [
-    none,
-    Bookmark { serial, total: u128.wrap(totals[marked_total]) },
-    Bookmark { serial, total: u128.zero },
-    Bookmark { serial, total: u128.max_value },
-  ]
-  for order in Order.all {
-    for bookmark in bookmarks {
-      expect ranking.page(order, bookmark, max_rows)
-        == plain_page(latest.values(), order, bookmark, max_rows)
-    }
-  }
-}
-
-test "pages stay right through many more changes than may be put off" {
-  var ranking = Ranking(), latest = Map<Serial, Row>()
-  for step in 0..3 * max_pending {
-    serial = Serial.of("SN-{step * 7 % 1000}") else panic("that's a serial")
-    row = Row(serial, Drive(reading(u64(step), 1, u64(step % 13))))
-    ranking.put(row)
-    latest[serial] = row
-    expect ranking.by_order.all(ranks => ranks.pending.size < max_pending)
-  }
-
-  for order in Order.all {
-    expect ranking.page(order, none, 1000) == plain_page(latest.values(), order, none, 1000)
-  }
 }

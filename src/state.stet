@@ -5,7 +5,8 @@ import siphash
 import server/saved_state
 import server/store
 import ./drives { Counters, Drive, Outcome, Report, Serial }
-import ./listing { Bookmark, Order, Page, Ranking, Row }
+import ./listing { Bookmark, Order, Page, Row }
+import ./ranking { Ranking }
 
 type Secret = [u8; 16]
 
@@ -100,10 +101,10 @@ pub fn State.epochs(self, serial: Serial) -> List<Counters> uses nothing {
 pub type Roster { ranking: Ranking, position: Int }
 
 pub fn Roster.new(saved: State) -> Roster {
-  var ranking = Ranking()
-  for row in saved.drives.all() { ranking.put(Row(row.key().1, row.value())) }
+  var ranked = Ranking()
+  for row in saved.drives.all() { ranked.put(Row(row.key().1, row.value())) }
 
-  Roster { ranking, position: saved.drives.watch_position() }
+  Roster { ranking: ranked, position: saved.drives.watch_position() }
 }
 
 // This goes by the table's own history, and not by the outcomes of reports, since a write that's
