@@ -20,7 +20,33 @@ pub data Page { drive_count: u64, has_more: Bool, rows: List<Row> }
 // A position in an order, which needn't be any drive's. By serial, its total is 0.
 pub data Bookmark { serial: Serial, total: U128 }
 
+pub spec fn Bookmark.amount(self) -> Int { Int(@total.high) * (1 << 64) + @total.low }
+
+pub spec fn Bookmark.is_before(self, other: Bookmark) -> Bool {
+  @amount() > other.amount() or (@amount() == other.amount() and @serial < other.serial)
+}
+
+// The total that a listing in this order goes by.
+pub spec fn Row.amount(self, order: Order) -> Int {
+  match order {
+    :serial => 0
+    :bytes => @lifetime.bytes_written
+    :erases => @lifetime.erase_cycles
+    :blocks => @lifetime.reallocated_blocks
+  }
+}
+
 pub fn Row.new(serial: Serial, drive: Drive) -> Row {
+  // These are the sums that a query's reply is proved to have.
+  spec shown = drive.epochs()
+  claim result.epoch_count == shown.size
+    and result.lifetime.bytes_written == shown.sum(epoch => epoch.bytes_written)
+    and result.lifetime.erase_cycles == shown.sum(epoch => epoch.erase_cycles)
+    and result.lifetime.reallocated_blocks == shown.sum(epoch => epoch.reallocated_blocks)
+  claim result.serial == serial
+    and result.is_shut_out == drive.is_past_last_epoch
+    and result.sequence == drive.newest.sequence
+
   epochs = drive.epochs()
   Row {
     serial,
@@ -43,6 +69,8 @@ pub fn Row.total(self, order: Order) -> U128 {
 }
 
 pub fn Row.bookmark(self, order: Order) -> Bookmark {
+  claim result.serial == @serial and result.amount() == @amount(order)
+
   Bookmark { serial: @serial, total: @total(order) }
 }
 
@@ -50,6 +78,9 @@ pub fn Row.bookmark(self, order: Order) -> Bookmark {
 pub type Padded = [u8; max_serial_size]
 
 pub fn padded(serial: Serial) -> Padded {
+  claim result[..serial.size] == serial.bytes
+  claim every at in serial.size..max_serial_size { result[at] == 0 }
+
   var field: Padded = [0; max_serial_size]
   for at, byte in serial.bytes { field[at] = byte }
 
@@ -61,4 +92,24 @@ pub type Rank = (u64, u64, Padded)
 
 pub fn Bookmark.rank(self) -> Rank {
   (u64.max_value() - @total.high, u64.max_value() - @total.low, padded(@serial))
+}
+
+pub proof fn padding_keeps_order(a: Serial, b: Serial) {
+  claim (padded(a) < padded(b)) == (a < b)
+  claim (padded(a) == padded(b)) == (a == b)
+
+  spec shared_size = min(a.size, b.size)
+  if a.bytes[..shared_size] == b.bytes[..shared_size] {
+    less_past(a.bytes, b.bytes, shared_size)
+    less_past(padded(a)[..], padded(b)[..], shared_size)
+  } else {
+    less_before(a.bytes, b.bytes, shared_size)
+    less_before(padded(a)[..], padded(b)[..], shared_size)
+  }
+}
+
+pub proof fn ranks_sort_as_listed(a: Bookmark, b: Bookmark) {
+  claim (a.rank() < b.rank()) == a.is_before(b)
+
+  padding_keeps_order(a.serial, b.serial)
 }

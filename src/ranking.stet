@@ -12,15 +12,36 @@ data Change { rank: Rank, is_present: Bool }
 // A sorted set of ranks. Its changes are put off and then made in sorted runs, since one at a time
 // they miss the cache so often that reports take twice as long.
 type Ranks { settled: SortedMap<Rank, ()> = SortedMap.new(), pending: List<Change> = [] }
+  claim @settled.is_valid()
+
+spec fn is_present_after(changes: [Change], rank: Rank, was_present: Bool) -> Bool {
+  at = changes.find_last_where(change => change.rank == rank) else return was_present
+  changes[at].is_present
+}
+
+spec fn Ranks.has(self, rank: Rank) -> Bool { is_present_after(@pending, rank, @settled.has(rank)) }
 
 fn Ranks.set(edit self, rank: Rank, is_present: Bool) {
+  claim every other: Rank {
+    @has(other) == if other == rank { is_present } else { (old self).has(other) }
+  }
+
   @pending.push(Change { rank, is_present })
   if @pending.size >= max_pending { @settle() }
 }
 
 fn Ranks.settle(edit self) {
+  claim @pending.is_empty()
+  claim every rank: Rank { @settled.has(rank) == (old self).has(rank) }
+
   @pending.sort_by(change => change.rank)  // It's stable, so a rank's latest change stands.
-  for change in @pending {
+  prove every rank: Rank { @has(rank) == (old self).has(rank) }
+  for done, change in @pending {
+    invariant @settled.is_valid()
+    invariant every rank: Rank {
+      @settled.has(rank) == is_present_after(@pending[..done], rank, (old @settled).has(rank))
+    }
+
     _ = if change.is_present { @settled.put(change.rank, ()) } else { @settled.remove(change.rank) }
   }
 
