@@ -36,6 +36,20 @@ pub spec fn Row.amount(self, order: Order) -> Int {
   }
 }
 
+pub spec fn Row.is_after(self, bookmark: Bookmark?, order: Order) -> Bool {
+  if bookmark is some(last) { last.is_before(@bookmark(order)) } else { true }
+}
+
+pub spec fn Row.is_before(self, other: Row, order: Order) -> Bool {
+  other.is_after(@bookmark(order), order)
+}
+
+pub spec fn are_in_order(rows: [Row], order: Order) -> Bool {
+  every later in 0..rows.size {
+    every earlier in 0..later { rows[earlier].is_before(rows[later], order) }
+  }
+}
+
 pub fn Row.new(serial: Serial, drive: Drive) -> Row {
   // These are the sums that a query's reply is proved to have.
   spec shown = drive.epochs()
