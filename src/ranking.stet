@@ -1,6 +1,8 @@
 // The drives' rows, kept in each of a listing's orders.
 must only panic explicitly
 
+part walks
+
 import sorted { SortedMap }
 import ./drives { Serial }
 import ./listing { Bookmark, Order, Padded, Page, Rank, Row, are_in_order, padded }

@@ -124,7 +124,7 @@ pub fn Roster.page(
   bookmark: Bookmark?,
   max_rows: Size,
 ) -> Page {
-  claim result.rows.size <= max_rows
+  claim result.rows.size <= max_rows and @ranking.gives(result, order, bookmark, max_rows)
 
   @catch_up(saved)
   @ranking.page(order, bookmark, max_rows)
