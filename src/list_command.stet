@@ -27,6 +27,8 @@ ListFailed is Shown {
 
 // Nothing is printed until the whole fleet has been read.
 pub fn run(from: settings.Peer, order: Order, at_least: U128, top: Size?) {
+  claim before Console.print(_) { read_fleet returned _ }
+  claim if fails { Console.print never called }
   claim never uses files
   claim never uses network except [Udp.connect, try_once]
 
@@ -87,6 +89,29 @@ fn try_once(socket: net.Socket, query: ListQuery) -> Page? {
 }
 
 fn choose(take fleet: List<Row>, order: Order, at_least: U128, top: Size?) -> List<Row> {
+  // These are the first of the drives that qualify, in order, and without `top` they're all of
+  // them.
+  spec qualified =
+    (old fleet).filter(row => row.amount(order) >= Int(at_least.high) * (1 << 64) + at_least.low)
+  claim result.size == min(qualified.size, top else qualified.size)
+  claim if top is none { is_permutation(result, qualified) }
+  claim every row in result { qualified.has(row) }
+  claim every later in 0..result.size {
+    every earlier in 0..later { not result[later].is_before(result[earlier], order) }
+  }
+
+  claim every row in qualified {
+    result.has(row) or every kept in result { not row.is_before(kept, order) }
+  }
+
+  prove every a: Row {
+    every b: Row {
+      a.is_before(b, order) == (a.bookmark(order).rank() < b.bookmark(order).rank())
+    }
+  } by {
+    listing.ranks_sort_as_listed(a.bookmark(order), b.bookmark(order))
+  }
+
   fleet.retain(row => row.total(order) >= at_least)
   fleet.sort_by(row => row.bookmark(order).rank())
   if top is some(count) { fleet.truncate(count) }
