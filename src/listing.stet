@@ -114,7 +114,6 @@ pub proof fn padding_keeps_order(a: Serial, b: Serial) {
 
   spec shared_size = min(a.size, b.size)
   if a.bytes[..shared_size] == b.bytes[..shared_size] {
-    less_past(a.bytes, b.bytes, shared_size)
     less_past(padded(a)[..], padded(b)[..], shared_size)
   } else {
     less_before(a.bytes, b.bytes, shared_size)

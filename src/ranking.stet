@@ -38,9 +38,7 @@ fn Ranks.settle(edit self) {
   claim every rank: Rank { @settled.has(rank) == (old self).has(rank) }
 
   @pending.sort_by(change => change.rank)  // It's stable, so a rank's latest change stands.
-  prove every rank: Rank { @has(rank) == (old self).has(rank) }
   for done, change in @pending {
-    invariant @settled.is_valid()
     invariant every rank: Rank {
       @settled.has(rank) == is_present_after(@pending[..done], rank, (old @settled).has(rank))
     }
@@ -198,14 +196,7 @@ pub fn Ranking.page(edit self, order: Order, bookmark: Bookmark?, max_rows: Size
     every earlier in 0..later { keys[earlier] < keys[later] }
   }
 
-  prove every rank: Rank {
-    @by_order[Int(order)].has(rank) == @by_order[Int(order)].settled.has(rank)
-  }
-
   prove every rank in keys { @by_order[Int(order)].settled.has(rank) }
-  prove every rank in keys {
-    if bookmark is some(last) { last.rank() < rank }
-  }
 
   prove every rank: Rank {
     if @by_order[Int(order)].settled.has(rank)
@@ -216,10 +207,8 @@ pub fn Ranking.page(edit self, order: Order, bookmark: Bookmark?, max_rows: Size
 
   var rows = List<Row>(), has_more = false
   for entry in rest {
-    invariant rows.size <= max_rows
-      and rows.size <= ahead.size
-      and _rest.entries() == ahead[rows.size..]
-      and not has_more
+    // The rows so far are those of the first ranks ahead.
+    invariant rows.size <= ahead.size and _rest.entries() == ahead[rows.size..]
     invariant every at, row in rows { @has(row) and row.bookmark(order).rank() == ahead[at].key }
 
     if rows.size == max_rows {
@@ -272,16 +261,7 @@ proof fn first_ranks_give_page(
     if bookmark is some(last) { listing.ranks_sort_as_listed(last, row.bookmark(order)) }
   }
 
-  prove every a: Row {
-    every b: Row {
-      a.is_before(b, order) == (a.bookmark(order).rank() < b.bookmark(order).rank())
-    }
-  } by {
-    listing.ranks_sort_as_listed(a.bookmark(order), b.bookmark(order))
-  }
-
   prove ranked.by_order[Int(order)].is_index_of(ranked.rows, order)
-  prove every row in page.rows { row.is_after(bookmark, order) }
   prove are_in_order(page.rows, order)
   prove every row: Row {
     if ranked.has(row) and row.is_after(bookmark, order) { ahead.has(row.bookmark(order).rank()) }
@@ -291,9 +271,5 @@ proof fn first_ranks_give_page(
     if ranked.has(row) and row.is_after(bookmark, order) and not page.rows.has(row) {
       page.has_more and every listed in page.rows { listed.is_before(row, order) }
     }
-  }
-
-  if page.has_more and ranked.rows.get(ahead[max_rows].2) is some(next) {
-    prove ranked.has(next) and next.is_after(bookmark, order) and not page.rows.has(next)
   }
 }

@@ -53,7 +53,6 @@ pub proof fn walk_lists_no_drive_twice(
   prove moments[first].has(a) and moments[second].has(b)
   if first < second {
     pages_are_in_order(pages, moments, order, max_rows, first, second, i, j)
-    prove moments[second].follows(moments[first], order)
   }
 
   prove a.is_before(b, order)
