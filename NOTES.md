@@ -1,7 +1,10 @@
 # Notes
 
 ## Open questions
-None.
+- Does `list`'s limit of 10 seconds cover a collector that's busy with reports? Its 5,883 pages are
+  asked for one at a time, and each has to wait for earlier reports to be saved. By hand it took
+  0.4 s with no reports, up to 4 s at 1,000 a second, 8 to 12 s at 5,000, and longer above that. It
+  stays complete. Meeting the limit there would take several queries at once, or pages that don't wait.
 
 ## Rules that must always hold
 1. A drive's lifetime totals never go down, whatever order reports arrive in, even across a crash.
@@ -49,7 +52,7 @@ None.
   and dropped replies. An allowance's next line says how many of its own were left out.
 - A batch that can't be saved gets one line, and its reports get none, even if they're far behind.
 - With 100,000 drives, whatever their serials and totals, any page comes at once, and `list` finishes
-  within 10 seconds on the same machine.
+  within 10 seconds on the same machine. The open question is about this.
 - `list` reads the whole fleet even with `--top`, so that can't miss a drive either. Each line shows
   its drive as it was when its page was read, and is sorted and kept by those totals.
 - `list` takes none of the collector's options. `--at-least` may be up to 2^128 - 1, as any total may.

@@ -1,12 +1,12 @@
 # Wear telemetry collector
-A UDP server that merges the wear counters that storage drives report, and answers queries for a drive's totals. It ignores duplicates and late reports. When a rebuilt drive starts its counters over, it closes that drive's *epoch* and opens a new one, and the lifetime totals add up all of the epochs.
+A UDP server that merges the wear counters that storage drives report, and answers queries for a drive's totals or for a list of the fleet, most worn first. It ignores duplicates and late reports. When a rebuilt drive starts its counters over, it closes that drive's *epoch* and opens a new one, and the lifetime totals add up all of the epochs.
 
     stet build
     tmp/main --listen 127.0.0.1:9125 --data data
 
-The table is saved in the `--data` folder. It holds 100,000 drives unless you set `--max-drives`, each with up to 100 epochs. Allow 600 MB of memory and 3 GB of disk for that many, since any sender can fill it. It then uses up to about 400 MB, and the store stops adding data once three quarters of its memory is in use.
+The table is saved in the `--data` folder. It holds 100,000 drives unless you set `--max-drives`, each with up to 100 epochs. Allow 900 MB of memory and 3 GB of disk for that many, since any sender can fill it. It then uses up to about 600 MB, and the store stops adding data once three quarters of its memory is in use.
 
-Rejected datagrams and new epochs are logged on standard error. An epoch's line may be lost in a crash, so the saved table is the record. Reports aren't signed, so read "What a forged report can do" before you deploy it.
+Rejected datagrams and new epochs are logged on standard error. An epoch's line may be lost in a crash, so the saved table is the record. Reports aren't signed, so read "What a forged report can do" before you deploy it. Nor are queries, so **anyone who can reach the collector can learn every serial,** and each drive's wear.
 
 This sends a report from before a rebuild and one from after it, and prints `2 epochs, 5300 bytes written`:
 
@@ -27,6 +27,26 @@ reply = collector.recv(1200)
 print(int.from_bytes(reply[32:34], "big"), "epochs,", int.from_bytes(reply[34:50], "big"), "bytes written")
 ```
 
+## Listing the fleet
+`list` asks a running collector for its drives, and opens no data folder. It prints them with tabs between the fields:
+
+    $ tmp/main list --from 127.0.0.1:9125 --by blocks --at-least 3
+    serial  epochs  bytes_written  erase_cycles  reallocated_blocks  sequence  status
+    a       1       5300           2             9                   7         ok
+    B       2       5400           13            3                   3         ok
+
+| Option | Meaning |
+|-|-|
+| `--by serial\|bytes\|erases\|blocks` | The order: by serial, or by that lifetime total, highest first and with ties by serial. It's `bytes` unless you set it |
+| `--at-least N` | Keep the drives whose chosen total is N or more. It can't go with `--by serial` |
+| `--top N` | Keep the first N of those |
+
+The sequence number is the drive's highest accepted one. The status is `shut_out` for a drive that's rejected for `too_many_epochs`, and otherwise `ok`.
+
+It reads the whole fleet by serial and then sorts it, so a drive whose wear is rising fast can't slip past. 100,000 drives take about half a second on the same machine. Each page of 17 waits for a round trip and for earlier reports to be saved, so a distant collector is slower, and thousands of reports a second can make it take over 10 seconds.
+
+It sends each query up to five times, a second apart. If it can't get the whole fleet, it prints nothing, says why on standard error and exits with 1. A bad option exits with 2.
+
 ## How a rebuild is told
 A report is *newer* if its sequence number is above all of its drive's accepted ones. A newer report shows a rebuild exactly when its power-on count fell, or its bytes written is less than half of the open epoch's, whatever its count. Exactly half isn't less. Erase cycles and reallocated blocks play no part.
 
@@ -40,7 +60,7 @@ A report that isn't newer changes nothing. If its sequence number is less than h
 If those lines keep coming for a drive, its firmware has probably started its sequence over, or someone has forged a report with a huge number. The drive is ignored until its sequence number passes that one, and the lines stop once it's halfway there.
 
 ## What a forged report can do
-Anyone who can reach the collector can send a report for any serial. They can:
+Anyone who can reach the collector can list every serial, and send a report for any of them. They can:
 - Inflate a drive's totals, with high counters or with false rebuilds.
 - Silence a drive for good, with a huge sequence number or by using up its 100 epochs.
 - Fill the table with invented serials, so that new drives are rejected. Their epochs can add 700 MB to the log.
@@ -54,7 +74,7 @@ Numbers are unsigned and big-endian. Every datagram begins with the same 26 byte
 |-|-|-|
 | 0 | 4 | `WEAR` |
 | 4 | 1 | Version, which is 1 |
-| 5 | 1 | Kind: 1 for a report, 2 for a query, 3 for a reply |
+| 5 | 1 | Kind: 1 for a report, 2 for a query, 3 for a reply, 4 for a list query, 5 for a list reply |
 | 6 | 20 | Serial: 1 to 20 characters from `!` to `~`, and then zeros |
 
 A **report** is exactly 62 bytes, and gets no reply. Its counters are running totals since the drive was built or last rebuilt, so the next report makes up for a lost one.
@@ -82,10 +102,29 @@ A **reply** lists as many epochs as fit, oldest first. The drive's last epoch is
 | 34 | 3 × 16 | Lifetime bytes written, erase cycles, reallocated blocks |
 | 82 | 3 × 8 each | Each epoch's bytes written, erase cycles, reallocated blocks |
 
-Anything but a report or a query is malformed.
+A **list query** is at least 135 bytes. Its reply is never larger than it is, so add 79 bytes for each row after the first. The header's serial and the total are a *bookmark*, which needn't match any drive, and the page has only drives that come strictly after it. A serial of all zeros means the beginning.
+
+| Offset | Bytes | Field |
+|-|-|-|
+| 26 | 4 | Any id |
+| 30 | 1 | Order: 0 by serial, in byte order. 1, 2 and 3 by lifetime bytes written, erase cycles and reallocated blocks, highest first, with ties by serial |
+| 31 | 16 | The bookmark's total, which has to be 0 at the beginning and in order 0 |
+| 47 | 88 or more | Zeros |
+
+A **list reply** repeats the query's first 47 bytes, apart from the kind, and has as many rows as fit. Yes is 1 and no is 0.
+
+| Offset | Bytes | Field |
+|-|-|-|
+| 47 | 8 | How many drives the table has |
+| 55 | 1 | Whether more follow this page |
+| 56 | 79 each | Each row's padded serial (20), number of epochs (2), whether it's shut out (1), highest accepted sequence number (8) and three lifetime totals (16 each) |
+
+A *walk* starts at the beginning, and uses each page's last row as the next bookmark. It never lists a drive twice, but it can miss one if the total that it's ordered by rises meanwhile. To see every drive, walk in order 0.
+
+Anything but a report, a query or a list query is malformed.
 
 ## What's proved
-src/guarantees.stet has the rules that span several reports. The other claims are at the top of their functions.
+src/guarantees.stet has the rules that span several reports, and src/walks.stet those that span several pages. The other claims are at the top of their functions.
 
 **The table**
 - From one query to the next, no lifetime total falls and no closed epoch changes, whatever the reports say and whatever their order. No saved change drops a drive.
@@ -102,14 +141,21 @@ src/guarantees.stet has the rules that span several reports. The other claims ar
 - It's 16 bytes from the system's random source, and never changes once it's saved. A serial is placed by its SipHash-2-4 under that secret.
 - What becomes of a report, and which epochs a query finds, don't depend on it.
 
+**Listings** come from a copy of the drives' rows that's kept sorted in memory. That it keeps up with the saved table is only tested.
+- A row that's made from a drive has the number of epochs and the totals that a query shows for that drive.
+- A page has the copy's first drives after the bookmark, in order and as many as fit, with the right count and the right word on whether more follow. Reading it changes no row, and saves nothing.
+- As long as no drive is dropped from the copy and no total falls, a walk lists no drive twice. A finished walk has every drive that was there when it began and whose total in that order stayed the same.
+- Of the rows that it has read, `list` keeps the first that qualify, in the chosen order, and without `--top` it keeps each of them once. It prints nothing until it has read the fleet, and uses no files.
+
 **The datagrams**
-- The parser accepts exactly the reports and queries above, and reads each field from its offset.
+- The parser accepts exactly the reports, queries and list queries above, and reads each field from its offset.
 - A reply has the fields above, with exact totals and as many epochs as fit, and is never larger than its query.
+- A list reply has its page's fields at the offsets above, and is never larger than its query. `list` takes a reply only if it repeats the query and has those fields.
 - Parsing, merging into a drive and building a reply can't panic.
 - Each datagram that's received goes to the parser whole. It's queued, once and with its sender, only if the parser accepts it. The task that receives it can't send anything or reach the table.
-- Each batch that's taken from that queue is handled once. Its reports are handed to the store in order. Then, until the time for its replies runs out, each query gets one reply, sent to its sender and built from its serial's epochs in the saved table. The program sends no other datagram.
+- Each batch that's taken from that queue is handled once. Its reports are handed to the store in order. Then, until the time for its replies runs out, each query gets one reply, sent to its sender and built from its serial's epochs in the saved table, or for a list query from the page that it asked for. The collector sends no other datagram.
 
-**Where the proofs stop.** They take the libraries' word for the store's rows, the queue, the socket, random bytes and SipHash. They're about the table as a value, and not about the disk. They say nothing of how long a report or a query takes, or of what that might give away about the secret.
+**Where the proofs stop.** They take the libraries' word for the store's rows, sorting, the queue, the socket, random bytes and SipHash. They're about the table as a value, and not about the disk. They say nothing of how long a report or a query takes, or of what that might give away about the secret.
 
 ## What's checked at run time
 Before each write, the store also checks that no total has fallen, no closed epoch has changed and the secret is the same. It saves nothing if one has.
@@ -117,6 +163,8 @@ Before each write, the store also checks that no total has fallen, no closed epo
 ## What's only tested
 - That the parts add up to a working server. It's compared with a plain model, and the built program is run with a full table.
 - That a total which a reply has shown survives crashes, power failures and disk faults.
+- That listings show the saved table as it is at that moment, through restarts and disk faults, and don't depend on the secret.
+- That `list` asks for every page, tries again, ignores other replies and prints the lines above, within 10 seconds for a full table.
 - That no wear is counted twice in a simulated fleet whose reports are lost, repeated and delayed.
 - That serials crafted against one secret are spread out under another, and that only their owner can read the files that hold the secret.
 - That 100,000 datagrams can wait for the disk, and that a shutdown saves them.
