@@ -2,9 +2,9 @@
 
 ## Open questions
 - Does `list`'s limit of 10 seconds cover a collector that's busy with reports? Its 5,883 pages are
-  asked for one at a time, and each has to wait for earlier reports to be saved. By hand it took
-  0.4 s with no reports, up to 4 s at 1,000 a second, 8 to 12 s at 5,000, and longer above that. It
-  stays complete. Meeting the limit there would take several queries at once, or pages that don't wait.
+  asked for one at a time, and each has to wait for earlier reports to be saved. By hand it took 0.4 s
+  with no reports. At 5,000 a second it took from 0.6 s to 12 s, and at 20,000 up to 40 s. It stayed
+  complete. Meeting the limit there would take several queries at once, or pages that don't wait.
 
 ## Rules that must always hold
 1. A drive's lifetime totals never go down, whatever order reports arrive in, even across a crash.
