@@ -1,10 +1,10 @@
 # Notes
 
 ## Open questions
-- Does `list`'s limit of 10 seconds cover a collector that's busy with reports? Its 5,883 pages are
-  asked for one at a time, and each has to wait for earlier reports to be saved. By hand it took 0.4 s
-  with no reports. At 5,000 a second it took from 0.6 s to 12 s, and at 20,000 up to 40 s. It stayed
-  complete. Meeting the limit there would take several queries at once, or pages that don't wait.
+- Should a shut-out drive's rejected reports move its time? Today they don't, so it looks quiet even
+  while it's sending, and only its status says why. Its rejected sequence numbers aren't saved, so a
+  new report can't be told from a repeat, which rule 4 says changes nothing. Telling them apart would
+  take one more saved number for the drive, and a write for each of its new reports.
 
 ## Rules that must always hold
 1. A drive's lifetime totals never go down, whatever order reports arrive in, even across a crash.
@@ -12,7 +12,7 @@
 3. A rebuild, as README.md tells one, opens a new epoch, and a closed epoch's totals never change
    again.
 4. A late or repeated report never opens an epoch or changes the table, however low its counters are,
-   and whether or not it's logged.
+   and whether or not it's logged. So it doesn't change its drive's time either.
 5. A malformed datagram changes nothing and gets no reply.
 6. No choice of serials can slow the table down or mix two drives up.
 7. A reply is never larger than its query, so a forged sender can't be flooded through us.
@@ -24,6 +24,11 @@
 11. A listing changes nothing, doesn't depend on the secret, and is never larger than its query.
 12. Without `--top`, `list` prints every drive that qualified when it began, exactly once, even while
     reports arrive. If it can't get the whole fleet, it prints nothing.
+13. A time that a listing has shown survives a restart or a crash, and starting the collector never
+    makes a quiet drive look fresh.
+14. A report never changes another drive's time, and no query changes any.
+15. The time is only shown. No total, epoch or order depends on it, and nor does what becomes of a
+    report.
 
 ## Other rules
 - A sequence number must survive a rebuild, and a datagram has no count of rebuilds. The number has
@@ -52,7 +57,12 @@
   and dropped replies. An allowance's next line says how many of its own were left out.
 - A batch that can't be saved gets one line, and its reports get none, even if they're far behind.
 - With 100,000 drives, whatever their serials and totals, any page comes at once, and `list` finishes
-  within 10 seconds on the same machine. The open question is about this.
+  within 10 seconds on the same machine. While the collector is busy with thousands of reports a
+  second, `list` need only be complete.
+- A drive's time is when its last accepted report was read from the socket, however long that report
+  then waited for the disk. It follows a clock that's set back, even by a second.
+- If the clock is before 1970-01-01T00:00:01Z or after the year 9999, a report is accepted as usual,
+  and its drive is listed with no time. `list` ignores a reply that has a time after that year.
 - `list` reads the whole fleet even with `--top`, so that can't miss a drive either. Each line shows
   its drive as it was when its page was read, and is sorted and kept by those totals.
 - `list` takes none of the collector's options. `--at-least` may be up to 2^128 - 1, as any total may.
