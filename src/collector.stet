@@ -9,7 +9,7 @@ import queue
 import tasks
 import server/rules
 import server/saved_state
-import ./drives { Outcome, Report }
+import ./drives { Outcome, Received, Report }
 import ./state { Roster, State, database }
 import ./warnings { Warnings }
 import ./wire
@@ -22,7 +22,7 @@ const max_batch_size = 4_096
 // this, unless the socket has no room to send.
 const max_reply_time = 250ms
 
-data Arrival { sender: net.Peer, request: wire.Request }
+data Arrival { sender: net.Peer, request: wire.Request, at: Moment }
 
 // A drive that's far behind goes on sending, so it has an allowance that can't crowd out the rest.
 data Allowances { far_behind: Warnings, others: Warnings }
@@ -81,7 +81,9 @@ fn receive(socket: net.Socket, inbox: Inbox) -> Bool {
           continue
         }
 
-        if not queue.put(inbox, Arrival { sender, request }) { return true }
+        // The store's `tx.now` would be late after a wait for the disk, and it stands still when
+        // the clock is set back a little.
+        if not queue.put(inbox, Arrival { sender, request, at: Clock.now() }) { return true }
       }
       :refused | :timed_out => {}
       :closed | :canceled | :malformed => return tasks.is_canceled()
@@ -108,8 +110,14 @@ fn handle_until_closed(socket: net.Socket, inbox: Inbox, edit roster: Roster, ma
   }
 }
 
-spec fn reports_in(batch: [Arrival]) -> [Report] {
-  batch.filter_map(arrival => if arrival.request is :report(report) { some(report) } else { none })
+spec fn reports_in(batch: [Arrival]) -> [Received] {
+  batch.filter_map(arrival => {
+    if arrival.request is :report(report) {
+      some(Received { report, at: arrival.at })
+    } else {
+      none
+    }
+  })
 }
 
 // The reports go first, so that a query sees every report that arrived before it.
@@ -120,7 +128,8 @@ fn handle_batch(
   max_drives: Size,
   edit allowances: Allowances,
 ) {
-  // All of the reports are saved, in order and each with its sender, before any query is answered.
+  // All of the reports are saved, in order and each with its time and sender, before any query is
+  // answered.
   spec reported = batch.filter(arrival => arrival.request is :report(_))
   claim before save(to_save, from, limit, _) {
     to_save == reports_in(batch)
@@ -135,10 +144,10 @@ fn handle_batch(
 
   claim answer_queries.calls.size == 1
 
-  var reports = List<Report>(), senders = List<net.Peer>()
+  var reports = List<Received>(), senders = List<net.Peer>()
   for arrival in batch {
     :report(report) = arrival.request else continue
-    reports.push(report)
+    reports.push(Received { report, at: arrival.at })
     senders.push(arrival.sender)
   }
 
@@ -152,13 +161,13 @@ fn handle_batch(
 }
 
 // Reports that can't be saved are as good as lost on the way, and the next ones make up for them.
-fn save(reports: [Report], senders: [net.Peer], max_drives: Size, edit allowances: Allowances) {
+fn save(reports: [Received], senders: [net.Peer], max_drives: Size, edit allowances: Allowances) {
   require senders.size == reports.size
 
   claim saved_state.Database.change.calls.size == 1
   claim before State.merge_all(_, merged, limit) { merged == reports and limit == max_drives }
   claim before log_outcome(_, report, sender, _) {
-    reports.get(log_outcome.calls.size) == some(report)
+    (reports.get(log_outcome.calls.size) is some(received) and received.report == report)
       and senders.get(log_outcome.calls.size) == some(sender)
   }
 
@@ -177,7 +186,7 @@ fn save(reports: [Report], senders: [net.Peer], max_drives: Size, edit allowance
   }
 
   for at, outcome in outcomes {
-    log_outcome(outcome, reports[at], senders[at], edit allowances)
+    log_outcome(outcome, reports[at].report, senders[at], edit allowances)
   }
 }
 
@@ -222,11 +231,15 @@ fn answer_queries(socket: net.Socket, batch: [Arrival], edit roster: Roster) -> 
   }
 
   claim before answer(_, asker, query) {
-    asked.get(answer.calls.size) == some(Arrival { sender: asker, request: :query(query) })
+    asked.get(answer.calls.size) is some(arrival)
+      and arrival.sender == asker
+      and arrival.request == :query(query)
   }
 
   claim before answer_list(_, asker, query, _) {
-    listed.get(answer_list.calls.size) == some(Arrival { sender: asker, request: :list(query) })
+    listed.get(answer_list.calls.size) is some(arrival)
+      and arrival.sender == asker
+      and arrival.request == :list(query)
   }
 
   for arrival in batch {

@@ -5,7 +5,7 @@ import system { FakeDisk, FakeEnv, FakeLog }
 import server/saved_state
 import ./drives { Lifetime, Serial }
 import ./fleet { Member, Step, is_at_most, play, serial_of }
-import ./samples { counters, list_query_bytes, query_bytes, reading, report_bytes, total }
+import ./samples { counters, list_query_bytes, morning, query_bytes, reading, report_bytes, total }
 import ./state { Roster, State }
 
 // The highest totals that the table has had so far, for each Member.
@@ -321,7 +321,8 @@ test "the largest batch, for drives with the most epochs, fits in one change" {
 }
 
 fn save_reports(serials: [Serial], sent: drives.Reading) {
-  reports = serials.map(serial => Report { serial, reading: sent })
+  reports =
+    serials.map(serial => Received { report: Report { serial, reading: sent }, at: morning })
   _ = database.change(rules.no_caller(), (state, _) => state.merge_all(reports, 100_000))
 }
 

@@ -18,6 +18,9 @@ pub data Reading { sequence: u64, power_ons: u32, counters: Counters }
 
 pub data Report { serial: Serial, reading: Reading }
 
+// A report, and when it arrived by the collector's clock.
+pub data Received { report: Report, at: Moment }
+
 // Counters added up over epochs, which can take more than 64 bits.
 pub data Lifetime { bytes_written: i128, erase_cycles: i128, reallocated_blocks: i128 }
 
@@ -30,6 +33,9 @@ pub type Drive {
   // It was rebuilt when there was no room for another epoch. Without this mark, its later readings
   // would pass for the last epoch's as soon as their power-on count caught up.
   pub readonly is_past_last_epoch: Bool = false,
+
+  // When `newest` arrived. It's none if that was before times were saved.
+  pub readonly last_report: Moment? = none,
 }
   where closed_epochs.size < max_epochs
     and (not is_past_last_epoch or closed_epochs.size + 1 == max_epochs)
@@ -60,10 +66,11 @@ spec fn Reading.goes_on_from(self, power_ons: u32, bytes_written: u64) -> Bool {
   @power_ons >= power_ons and 2 * @counters.bytes_written >= bytes_written
 }
 
-pub fn Drive.new(first: Reading) -> Drive {
+pub fn Drive.new(first: Reading, arrived: Moment) -> Drive {
   claim result.newest == first and result.epochs() == [first.counters]
+  claim result.last_report == some(arrived)
 
-  Drive { newest: first, open_epoch: first.counters }
+  Drive { newest: first, open_epoch: first.counters, last_report: arrived }
 }
 
 pub fn Drive.epochs(self) -> List<Counters> { @closed_epochs + [@open_epoch] }
@@ -99,7 +106,7 @@ pub fn Drive.keeps_closed_epochs_of(self, earlier: Drive) -> Bool {
   count <= @closed_epochs.size and @closed_epochs[..count] == earlier.closed_epochs
 }
 
-pub fn Drive.merge(edit self, reading: Reading) -> Outcome {
+pub fn Drive.merge(edit self, reading: Reading, arrived: Moment) -> Outcome {
   spec before = old self
   spec is_newer = reading.sequence > before.newest.sequence
   spec has_gone_on = reading.goes_on_from(before.newest.power_ons, before.open_epoch.bytes_written)
@@ -120,6 +127,9 @@ pub fn Drive.merge(edit self, reading: Reading) -> Outcome {
     :updated | :opened_epoch(_) => @newest == reading and not @is_past_last_epoch
     :first_seen => false
   }
+
+  // An accepted reading sets the time, even with no new wear or an earlier clock. No other does.
+  claim @last_report == if result.is_accepted() { some(arrived) } else { before.last_report }
 
   // Only a drive that has used all of its epochs is shut out, and then nothing changes it again.
   claim if result is :refused(:too_many_epochs) { before.epochs().size == max_epochs }
@@ -167,6 +177,7 @@ pub fn Drive.merge(edit self, reading: Reading) -> Outcome {
   if not @is_past_last_epoch and not @was_rebuilt_before(reading) {
     @open_epoch = highest(@open_epoch, reading.counters)
     @newest = reading
+    @last_report = arrived
     return :updated
   }
 
@@ -178,13 +189,14 @@ pub fn Drive.merge(edit self, reading: Reading) -> Outcome {
   @closed_epochs.push(@open_epoch)
   @open_epoch = reading.counters
   @newest = reading
+  @last_report = arrived
   :opened_epoch(@closed_epochs.size + 1)
 }
 
 // What `merge` makes of a copy, for claims, which can't call a function that edits.
-pub fn Drive.merged(self, reading: Reading) -> (Drive, Outcome) {
+pub fn Drive.merged(self, reading: Reading, arrived: Moment) -> (Drive, Outcome) {
   var drive = copy self
-  outcome = drive.merge(reading)
+  outcome = drive.merge(reading, arrived)
   (drive, outcome)
 }
 
@@ -219,7 +231,8 @@ fn highest(a: Counters, b: Counters) -> Counters {
 
 // However often a drive's counters slip, and however its readings are delayed, repeated or lost, it
 // stays in its epoch and is never shut out, as long as each reading goes on from those before it.
-pub fn slips_open_no_epoch(take drive: Drive, readings: [Reading]) -> Bool {
+pub fn slips_open_no_epoch(take drive: Drive, readings: [Reading], times: [Moment]) -> Bool {
+  proved require times.size == readings.size
   proved require every later in readings {
     if later.sequence > drive.newest.sequence {
       later.goes_on_from(drive.newest.power_ons, drive.open_epoch.bytes_written)
@@ -237,14 +250,14 @@ pub fn slips_open_no_epoch(take drive: Drive, readings: [Reading]) -> Bool {
   claim result
 
   before = copy drive
-  for reading in readings {
+  for at, reading in readings {
     invariant every later in readings {
       if later.sequence > drive.newest.sequence {
         later.goes_on_from(drive.newest.power_ons, drive.open_epoch.bytes_written)
       }
     }
 
-    _ = drive.merge(reading)
+    _ = drive.merge(reading, times[at])
   }
 
   drive.closed_epochs == before.closed_epochs
@@ -253,30 +266,42 @@ pub fn slips_open_no_epoch(take drive: Drive, readings: [Reading]) -> Bool {
 
 // Two readings from soon after a rebuild give one new epoch, whatever their power-on counts have
 // reached, and whether the first comes before the second, after it or never.
-pub proof fn rebuild_is_found_in_any_order(drive: Drive, first: Reading, second: Reading) {
+pub proof fn rebuild_is_found_in_any_order(
+  drive: Drive,
+  first: Reading,
+  second: Reading,
+  sooner: Moment,
+  later: Moment,
+) {
   require drive.epochs().size < max_epochs
   require drive.newest.sequence < first.sequence < second.sequence
   require second.power_ons >= first.power_ons and second.counters.is_at_least(first.counters)
   require 2 * second.counters.bytes_written < drive.open_epoch.bytes_written
 
   spec epochs = drive.epochs() + [second.counters]
-  claim drive.merged(first).0.merged(second).0.epochs() == epochs
-  claim drive.merged(second).0.merged(first).0.epochs() == epochs
-  claim drive.merged(second).0.epochs() == epochs
+  claim drive.merged(first, sooner).0.merged(second, later).0.epochs() == epochs
+  claim drive.merged(second, sooner).0.merged(first, later).0.epochs() == epochs
+  claim drive.merged(second, later).0.epochs() == epochs
 }
 
-// Merging a reading again changes nothing, even if any others were merged in between.
-pub fn repeat_changes_nothing(take drive: Drive, reading: Reading, between: [Reading]) -> Bool {
+// Merging a reading again changes nothing, at any time and with any others merged in between.
+pub fn repeat_changes_nothing(
+  take drive: Drive,
+  reading: Reading,
+  arrived: Moment,
+  between: [(Reading, Moment)],
+  arrived_again: Moment,
+) -> Bool {
   claim result
 
-  _ = drive.merge(reading)
-  for other in between {
+  _ = drive.merge(reading, arrived)
+  for (other, other_arrived) in between {
     invariant drive.newest.sequence >= reading.sequence or drive.is_past_last_epoch
 
-    _ = drive.merge(other)
+    _ = drive.merge(other, other_arrived)
   }
 
   before = copy drive
-  _ = drive.merge(reading)
+  _ = drive.merge(reading, arrived_again)
   drive == before
 }

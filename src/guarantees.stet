@@ -7,14 +7,15 @@ part of state
 pub fn accepted_report_is_found(
   edit state: State,
   report: Report,
-  later: [Report],
+  arrived: Moment,
+  later: [Received],
   max_drives: Size,
 ) -> ProofOnly<Bool> {
   proved require state.is_valid()
 
   claim result
 
-  outcome = state.merge(report, max_drives)
+  outcome = state.merge(report, arrived, max_drives)
   at_once = state.epochs(report.serial)
   _ = state.merge_all(later, max_drives)
   afterward = state.epochs(report.serial)
@@ -30,7 +31,7 @@ pub fn accepted_report_is_found(
 pub fn queries_never_go_back(
   edit state: State,
   serial: Serial,
-  reports: [Report],
+  reports: [Received],
   max_drives: Size,
 ) -> ProofOnly<Bool> {
   claim result
@@ -43,22 +44,24 @@ pub fn queries_never_go_back(
   )
 }
 
-// A report that arrives again leaves the table exactly as it was, even with others in between. That
-// includes a drive's first report, and one that was refused.
+// A report that arrives again leaves the table exactly as it was, at any time and even with others
+// in between. That includes a drive's first report, and one that was refused.
 pub fn repeat_leaves_table_alone(
   edit state: State,
   report: Report,
-  between: [Report],
+  arrived: Moment,
+  between: [Received],
+  arrived_again: Moment,
   max_drives: Size,
 ) -> ProofOnly<Bool> {
   proved require state.is_valid()
 
   claim result
 
-  _ = state.merge(report, max_drives)
+  _ = state.merge(report, arrived, max_drives)
   _ = state.merge_all(between, max_drives)
   spec after_once = state
-  outcome = state.merge(report, max_drives)
+  outcome = state.merge(report, arrived_again, max_drives)
   proof_only(identical(state, after_once) and not outcome.is_accepted())
 }
 
@@ -76,6 +79,7 @@ pub fn secret_is_hidden(
   edit one: State,
   edit other: State,
   report: Report,
+  arrived: Moment,
   asked: Serial,
   max_drives: Size,
 ) -> ProofOnly<Bool> fails nothing {
@@ -83,8 +87,8 @@ pub fn secret_is_hidden(
 
   claim result
 
-  outcome = one.merge(report, max_drives)
-  other_outcome = other.merge(report, max_drives)
+  outcome = one.merge(report, arrived, max_drives)
+  other_outcome = other.merge(report, arrived, max_drives)
   epochs = one.epochs(asked)
   other_epochs = other.epochs(asked)
   proof_only(outcome == other_outcome and epochs == other_epochs and are_alike(one, other))

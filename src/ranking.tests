@@ -1,7 +1,7 @@
 import u128
 import ./drives { Drive, Lifetime, Serial }
 import ./model { plain_page }
-import ./samples { reading }
+import ./samples { morning, reading }
 
 // Serials that begin alike or are at the ends of the range, and totals on both sides of 64 bits.
 // There are few of each, so that they often tie.
@@ -71,7 +71,7 @@ test "pages stay right through many more changes than may be put off" {
   var ranked = Ranking(), latest = Map<Serial, Row>()
   for step in 0..3 * max_pending {
     serial = Serial.of("SN-{step * 7 % 1000}") else panic("that's a serial")
-    row = Row(serial, Drive(reading(u64(step), 1, u64(step % 13))))
+    row = Row(serial, Drive(reading(u64(step), 1, u64(step % 13)), morning))
     ranked.put(row)
     latest[serial] = row
     expect ranked.by_order.all(ranks => ranks.pending.size < max_pending)

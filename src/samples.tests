@@ -5,6 +5,9 @@ import u128 { U128 }
 import ./drives { Counters, Lifetime, Reading, Serial }
 import ./listing { Page, Row }
 
+// 2027-01-07T07:00:00Z, for reports whose time doesn't matter.
+pub const morning = Moment.from_seconds(1_799_305_200)
+
 // Three different counters that all grow with `wear`.
 pub fn counters(wear: u64) -> Counters {
   Counters { bytes_written: wear * 1000, erase_cycles: wear * 10, reallocated_blocks: wear }

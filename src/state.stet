@@ -4,7 +4,7 @@ part guarantees
 import siphash
 import server/saved_state
 import server/store
-import ./drives { Counters, Drive, Outcome, Report, Serial }
+import ./drives { Counters, Drive, Outcome, Received, Report, Serial }
 import ./listing { Bookmark, Order, Page, Row }
 import ./ranking { Ranking }
 
@@ -155,14 +155,14 @@ spec fn State.shows(self, report: Report) -> Bool {
 }
 
 // A full table turns new drives away, since evicting one would lower its totals.
-fn State.merge(edit self, report: Report, max_drives: Size) -> Outcome {
+fn State.merge(edit self, report: Report, arrived: Moment, max_drives: Size) -> Outcome {
   claim @follows(old self)
 
   spec before = old self
 
   // A known drive ends up just as `Drive.merge` leaves it, however full the table is.
   claim if before.drive_of(report.serial) is some(earlier) {
-    (drive, outcome) = earlier.merged(report.reading)
+    (drive, outcome) = earlier.merged(report.reading, arrived)
     result == outcome and @drive_of(report.serial) == some(drive)
   }
 
@@ -171,7 +171,7 @@ fn State.merge(edit self, report: Report, max_drives: Size) -> Outcome {
     if before.is_full(max_drives) {
       result is :refused(:too_many_drives)
     } else {
-      result is :first_seen and @drive_of(report.serial) == some(Drive(report.reading))
+      result is :first_seen and @drive_of(report.serial) == some(Drive(report.reading, arrived))
     }
   }
 
@@ -204,20 +204,20 @@ fn State.merge(edit self, report: Report, max_drives: Size) -> Outcome {
   var drive = @drives.get(place) else {
     if @drives.size() >= max_drives { return :refused(:too_many_drives) }
     @secret = secret
-    @drives.insert(place, Drive(report.reading))
+    @drives.insert(place, Drive(report.reading, arrived))
     return :first_seen
   }
 
   // A flood of stale or refused reports mustn't cost a write each.
   was_past_last_epoch = drive.is_past_last_epoch
-  outcome = drive.merge(report.reading)
+  outcome = drive.merge(report.reading, arrived)
   was_late = outcome is :stale | :refused(:sequence_far_behind)
   if not was_late and not was_past_last_epoch { @drives.put(place, drive) }
   outcome
 }
 
 // Merges the reports in order, and returns an outcome for each.
-pub fn State.merge_all(edit self, reports: [Report], max_drives: Size) -> List<Outcome>
+pub fn State.merge_all(edit self, reports: [Received], max_drives: Size) -> List<Outcome>
     uses Random {
   spec was_valid = (old self).is_valid()
 
@@ -225,20 +225,20 @@ pub fn State.merge_all(edit self, reports: [Report], max_drives: Size) -> List<O
   claim if old @secret is not none { @secret == old @secret }
   claim if was_valid { @is_valid() }
 
-  // Each report is merged once, in order.
+  // Each report is merged once, in order and with its own time.
   claim result.size == reports.size and State.merge.calls.size == reports.size
-  claim before State.merge(_, report, limit) {
-    report == reports[State.merge.calls.size] and limit == max_drives
+  claim before State.merge(_, report, at, limit) {
+    Received { report, at } == reports[State.merge.calls.size] and limit == max_drives
   }
 
   // No report is skipped, and one that's accepted is there for a query to find.
   claim if was_valid {
-    every report in reports { @has_dealt_with(report, max_drives) }
+    every received in reports { @has_dealt_with(received.report, max_drives) }
   }
 
   claim if was_valid {
-    every at, report in reports {
-      if result[at].is_accepted() { @shows(report) }
+    every at, received in reports {
+      if result[at].is_accepted() { @shows(received.report) }
     }
   }
 
@@ -257,7 +257,7 @@ pub fn State.merge_all(edit self, reports: [Report], max_drives: Size) -> List<O
   claim @drives.count_in(:all) <= max(max_drives, (old @drives).count_in(:all))
 
   var outcomes = List<Outcome>()
-  for done, report in reports {
+  for done, received in reports {
     // These restate the claims above for the reports so far, even where the prover needs no help.
     invariant @follows(old self)
     invariant if old @secret is not none { @secret == old @secret }
@@ -275,16 +275,16 @@ pub fn State.merge_all(edit self, reports: [Report], max_drives: Size) -> List<O
     invariant @drives.count_in(:all) <= max(max_drives, (old @drives).count_in(:all))
     invariant if was_valid { @is_valid() }
     invariant if was_valid {
-      every at in 0..done { @has_dealt_with(reports[at], max_drives) }
+      every at in 0..done { @has_dealt_with(reports[at].report, max_drives) }
     }
 
     invariant if was_valid {
       every at in 0..done {
-        if outcomes[at].is_accepted() { @shows(reports[at]) }
+        if outcomes[at].is_accepted() { @shows(reports[at].report) }
       }
     }
 
-    outcomes.push(@merge(report, max_drives))
+    outcomes.push(@merge(received.report, received.at, max_drives))
   }
 
   outcomes

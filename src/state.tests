@@ -1,11 +1,11 @@
 import ./fleet { Member, Step, is_at_most, play, serial_of }
-import ./samples { counters, reading }
+import ./samples { counters, morning, reading }
 
 fn with_drives(serials: [Serial]) -> State {
   var state = State {}
   for at, serial in serials {
     report = Report { serial, reading: reading(1, 1, u64(at)) }
-    expect state.merge(report, max_drives: serials.size) is :first_seen
+    expect state.merge(report, morning, max_drives: serials.size) is :first_seen
   }
 
   state
@@ -51,8 +51,8 @@ test "serials that are nearly the same are different drives" {
 }
 
 fn drive_from(readings: [drives.Reading]) -> Drive {
-  var drive = Drive(readings[0])
-  for later in readings[1..] { _ = drive.merge(later) }
+  var drive = Drive(readings[0], morning)
+  for later in readings[1..] { _ = drive.merge(later, morning) }
 
   drive
 }
@@ -61,7 +61,7 @@ fn drive_from(readings: [drives.Reading]) -> Drive {
 fn is_allowed(make_edit: fn(edit State, Place)) -> Bool {
   var before = State {}, tx = saved_state.fake_tx("", Moment.epoch())
   for sent in [reading(1, 7, 10), reading(2, 1, 5)] {
-    _ = before.merge(Report { serial: "a", reading: sent }, max_drives: 1)
+    _ = before.merge(Report { serial: "a", reading: sent }, morning, max_drives: 1)
   }
 
   var after = copy before
@@ -88,7 +88,9 @@ test "the store refuses to lower any one total, or to drop a drive" {
 
 test "the store refuses to raise or to reopen a closed epoch" {
   expect not may_become(counters(11), counters(5))
-  expect not is_allowed((state, place) => state.drives.put(place, Drive(reading(3, 1, 99))))
+  expect not is_allowed(
+    (state, place) => state.drives.put(place, Drive(reading(3, 1, 99), morning))
+  )
 }
 
 test "the store refuses another secret" {
@@ -97,7 +99,8 @@ test "the store refuses another secret" {
 
 fn after_deliveries(run: fleet.Run) -> State {
   var state = State {}
-  _ = state.merge_all(run.deliveries.map(delivery => delivery.report), max_drives: 2)
+  reports = run.deliveries.map(it => Received { report: it.report, at: morning + 1ms * it.at_ms })
+  _ = state.merge_all(reports, max_drives: 2)
   state
 }
 
@@ -143,7 +146,8 @@ test "replaying every report leaves the table exactly as it was" (steps: Steps) 
   before = after_deliveries(run)
   var state = copy before
   reports = run.deliveries.reversed().map(it => it.report)
-  for at, outcome in state.merge_all(reports, max_drives: 2) {
+  next_day = reports.map(report => Received { report, at: morning + 24h })
+  for at, outcome in state.merge_all(next_day, max_drives: 2) {
     replayed = reports[at]
     is_far_behind = reports.any(it => {
       it.serial == replayed.serial and it.reading.sequence > 2 * replayed.reading.sequence
@@ -157,7 +161,7 @@ test "replaying every report leaves the table exactly as it was" (steps: Steps) 
 
 test "a first report counts once, whether there's room for its drive or not" {
   max_drives: Size = each(0, 1, 2)
-  report = Report { serial: "a", reading: reading(1, 7, 10) }
+  report = Received { report: Report { serial: "a", reading: reading(1, 7, 10) }, at: morning }
   var state = State {}
   outcomes = state.merge_all([report, report], max_drives)
   if max_drives == 0 {
@@ -166,4 +170,17 @@ test "a first report counts once, whether there's room for its drive or not" {
   } else {
     expect outcomes == [:first_seen, :stale] and state.epochs("a") == [counters(10)]
   }
+}
+
+test "each drive in a batch gets the time of its own last accepted report" {
+  var state = State {}
+  sent: List<(Serial, u64)> = [("a", 1), ("b", 5), ("a", 2), ("b", 5), ("b", 4), ("c", 1)]
+  reports = List.filled_by(sent.size, i => Received {
+    report: Report { serial: sent[i].0, reading: reading(sent[i].1, 7, 10) },
+    at: morning + 1s * i,
+  })
+
+  _ = state.merge_all(reports, max_drives: 2)
+  times = state.drives.all().to_list().map(((place, drive)) => (place.1, drive.last_report))
+  expect times.sorted_by(it => it.0) == [("a", morning + 2s), ("b", morning + 1s)]
 }
