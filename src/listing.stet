@@ -7,12 +7,17 @@ import ./drives { Drive, Lifetime, Serial, max_serial_size }
 // By serial, or by a lifetime total, highest first and with ties by serial.
 pub type Order = serial | bytes | erases | blocks
 
+// Whole seconds since 1970 began in UTC, up to the end of the last year that has four digits. A
+// reply has 0 for no time.
+pub type ReportTime = Int where 1 <= it <= 253_402_300_799
+
 pub data Row {
   serial: Serial,
   epoch_count: u16,
   is_shut_out: Bool,
   sequence: u64,  // the highest that was accepted
   lifetime: Lifetime,
+  last_report: ReportTime?,
 } where lifetime.bytes_written >= 0, lifetime.erase_cycles >= 0, lifetime.reallocated_blocks >= 0
 
 pub data Page { drive_count: u64, has_more: Bool, rows: List<Row> }
@@ -68,6 +73,11 @@ pub fn Row.new(serial: Serial, drive: Drive) -> Row {
     is_shut_out: drive.is_past_last_epoch,
     sequence: drive.newest.sequence,
     lifetime: drives.lifetime(epochs),
+    last_report: if drive.last_report is some(arrived) {
+      ReportTime.of(arrived.seconds())
+    } else {
+      none
+    },
   }
 }
 

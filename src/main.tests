@@ -2,15 +2,15 @@
 import tasks
 import u128 { U128 }
 import server/scenarios {
-  Checkpoint, CommandResult, checkpoint, power_loss, run_command, send_sigterm, set_disk_fault,
-  start, stored_rows, udp_connect_to, wait, write_bytes,
+  Checkpoint, CommandResult, checkpoint, move_clock, power_loss, run_command, send_sigterm,
+  set_disk_fault, start, stored_rows, udp_connect_to, wait, write_bytes,
 }
 import ./drives { Counters, Lifetime, Reading }
 import ./listing { Order, Page, Row }
 import ./model { Model, bookmark_of, plain_page }
 import ./samples {
-  Answer, counters, list_query_bytes, only_bytes, query_bytes, read_page, read_reply, reading,
-  report_bytes, total, with_byte,
+  Answer, counters, list_query_bytes, morning, only_bytes, query_bytes, read_page, read_reply,
+  reading, report_bytes, total, with_byte,
 }
 
 with scenarios
@@ -26,6 +26,8 @@ fn send(client: Str, bytes: [u8], limit: Duration = 100ms) -> List<u8> {
 }
 
 fn report(serial: Str, sent: Reading) { expect send(serial, report_bytes(serial, sent)).is_empty() }
+
+fn set_clock(to: Moment) { move_clock(to - Moment.from_ms(checkpoint().at)) }
 
 fn ask(serial: Str) -> Answer {
   read_reply(serial, send("operator", query_bytes(serial), 10s))
@@ -581,7 +583,13 @@ type Few = u8 where it < 4
 // started over.
 type Numbering = lagging(Few) | started_over(Few)
 
-data Sending { name: Name, numbering: Numbering, power_ons: Few, counters: Counters }
+data Sending {
+  name: Name,
+  numbering: Numbering,
+  power_ons: Few,
+  counters: Counters,
+  clock_step: i8,
+}
 
 type Burst = List<Sending> where it.size <= 12
 type Bursts = List<(Burst, Bool)> where it.size <= 5
@@ -590,7 +598,10 @@ test "replies and the log agree with a plain model, through batches and power fa
   bursts: Bursts,
 ) {
   scenarios.run(main, settings: ["--listen", "127.0.0.1:8090", "--max-drives", "2"], () => {
-    var model = Model { max_drives: 2 }, lines = List<Text>(), sequence: u64 = 3
+    var model = Model { max_drives: 2 }
+    var lines = List<Text>()
+    var sequence: u64 = 3
+    var now = morning + 500ms
     since = checkpoint()
     for (burst, loses_power) in bursts {
       set_disk_fault(:slow(1s), optional: true)  // So a burst's reports queue up.
@@ -605,8 +616,10 @@ test "replies and the log agree with a plain model, through batches and power fa
           counters: it.counters,
         }
 
+        now += 1s * it.clock_step
+        set_clock(now)
         report(it.name.name, sent)
-        if model.report(it.name.name, sent) is some(line) { lines.push(line) }
+        if model.report(it.name.name, sent, now.seconds()) is some(line) { lines.push(line) }
       }
 
       _ = ask("a")  // This waits for the disk.
@@ -628,7 +641,7 @@ test "replies and the log agree with a plain model, through batches and power fa
       }
 
       for order in Order.all {
-        expect ask_page(u8(Int(order))) == plain_page(model.rows(), order, none, 17)
+        expect ask_page(u8(Int(order))) == plain_page(model.rows(), order, none, 15)
       }
     }
 
@@ -649,9 +662,10 @@ fn outline(page: Page) -> Text {
 // A power-on count, a sequence number, bytes written, erase cycles and reallocated blocks.
 type Wear = (u32, u64, u64, u64, u64)
 
-fn report_wear(serial: Str, reports: [Wear]) {
+fn report_wear(serial: Str, reports: [Wear], at: Moment = morning) {
   for (power_ons, sequence, bytes_written, erase_cycles, reallocated_blocks) in reports {
     worn = Counters { bytes_written, erase_cycles, reallocated_blocks }
+    set_clock(at)
     report(serial, Reading { sequence, power_ons, counters: worn })
   }
 }
@@ -681,12 +695,19 @@ test "drives are listed by serial, or by a total with ties by serial, and nothin
     for order, serials in ["A AA B a", "B a AA A", "A AA B a", "a B A AA"] {
       page = ask_page(u8(order))
       expect outline(page) == serials and page.drive_count == 4
-      expect send("operator", list_query_bytes(u8(order))).size == 372
+      expect send("operator", list_query_bytes(u8(order))).size == 404
     }
 
     lifetime = Lifetime { bytes_written: 5300, erase_cycles: 13, reallocated_blocks: 3 }
-    expect ask_page(1).rows[0]
-      == Row { serial: "B", epoch_count: 2, is_shut_out: false, sequence: 2, lifetime }
+    expect ask_page(1).rows[0] == Row {
+      serial: "B",
+      epoch_count: 2,
+      is_shut_out: false,
+      sequence: 2,
+      lifetime,
+      last_report: 1_799_305_200,
+    }
+
     expect stored_rows() == before
   })
 }
@@ -694,13 +715,13 @@ test "drives are listed by serial, or by a total with ties by serial, and nothin
 test "a page has the rows that fit, from just after its bookmark" {
   with_server(() => {
     report_four_drives()
-    for size in [135, 213] {
-      expect send("operator", list_query_bytes(1, size: size)).size == 135
+    for size in [143, 229] {
+      expect send("operator", list_query_bytes(1, size: size)).size == 143
       expect outline(ask_page(1, size: size)) == "B ..."
     }
 
-    expect outline(ask_page(1, "B", U128 { low: 5300 }, 214)) == "a AA ..."
-    expect outline(ask_page(1, "a", U128 { low: 5300 }, 214)) == "AA A"
+    expect outline(ask_page(1, "B", U128 { low: 5300 }, 230)) == "a AA ..."
+    expect outline(ask_page(1, "a", U128 { low: 5300 }, 230)) == "AA A"
     expect outline(ask_page(1, "ZZ", U128 { low: 5250 })) == "AA A"
     expect ask_page(1, "A", U128 { low: 100 }) == Page { drive_count: 4, has_more: false, rows: [] }
     expect outline(ask_page(1, "A", u128.max_value)) == "B a AA A"
@@ -713,7 +734,7 @@ fn rest_of_walk(take page: Page) -> List<Text> {
   var serials = List<Text>()
   while page.has_more {
     last = bookmark_of(page.rows[0], :bytes)
-    page = ask_page(1, last.serial, last.total, 135)
+    page = ask_page(1, last.serial, last.total, 143)
     serials.push(page.rows[0].serial)
   }
 
@@ -723,13 +744,13 @@ fn rest_of_walk(take page: Page) -> List<Text> {
 test "a walk lists no drive twice when totals rise, and misses only one that passed it" {
   with_server(() => {
     report_four_drives()
-    first = ask_page(1, size: 135)
+    first = ask_page(1, size: 143)
     expect outline(first) == "B ..."
     report_wear("B", [(1, 3, 400, 1, 0)])
     report_wear("A", [(1, 5, 9000, 50, 0)])
     expect rest_of_walk(first) == ["a", "AA"]
 
-    again = ask_page(1, size: 135)
+    again = ask_page(1, size: 143)
     expect outline(again) == "A ..." and rest_of_walk(again) == ["B", "a", "AA"]
   })
 }
@@ -738,7 +759,7 @@ test "a malformed list query gets no reply and is logged, and only a list query 
   with_server(() => {
     report_four_drives()
     malformed: List<(List<u8>, Text)> = [
-      (list_query_bytes(1, size: 134), "wrong_size"),
+      (list_query_bytes(1, size: 142), "wrong_size"),
       (list_query_bytes(4), "unknown_order"),
       (list_query_bytes(0, "A", U128 { low: 1 }), "bad_bookmark"),
       (list_query_bytes(1, "", U128 { low: 1 }), "bad_bookmark"),
@@ -780,6 +801,80 @@ test "a row agrees with a query after a write whose outcome is unknown" {
     set_disk_fault(:ok)
     wait(2h)
     expect ask_page(1).rows.map(row => row.lifetime) == [ask("a").lifetime]
+  })
+}
+
+// Each drive's time by serial, in seconds after `morning`.
+fn times() -> List<Int> {
+  ask_page(0).rows.map(row => (row.last_report else panic("it has a time")) - morning.seconds())
+}
+
+test "a report's time is when it arrived, however long it waits for the disk" {
+  with_server(() => {
+    set_disk_fault(:slow(3s))
+    for at, serial in ["a", "b", "c"] { report_wear(serial, [(1, 1, 7, 0, 0)], morning + 10s * at) }
+
+    set_clock(morning + 1h)
+    wait(20s)
+    expect times() == [0, 10, 20]
+  })
+}
+
+test "a drive's next time follows a clock that's set back, by a little or a lot" {
+  with_server(() => {
+    for serial in ["a", "b"] { report_wear(serial, [(1, 1, 7, 0, 0)]) }
+
+    back = each(1, 30, 86_400)
+    report_wear("a", [(1, 2, 8, 0, 0)], morning - 1s * back)
+    expect times() == [-back, 0] and bytes_by_epoch("a") == [8]
+  })
+}
+
+test "a report that's repeated, late, far behind or not saved leaves its drive's time alone" {
+  with_server(() => {
+    report_wear("a", [(1, 10, 7, 0, 0)])
+    before = stored_rows()
+    report_wear("a", [(1, 10, 7, 0, 0), (1, 9, 7, 0, 0), (1, 1, 7, 0, 0)], morning + 1h)
+    expect times() == [0] and stored_rows() == before
+
+    set_disk_fault(:full)
+    report_wear("a", [(1, 11, 7, 0, 0)], morning + 2h)
+    expect times() == [0]
+  })
+}
+
+test "a shut-out drive keeps the time of its last accepted report" {
+  with_server(() => {
+    for n in 1..=100 { report_wear("FULL", [(u32(101 - n), u64(n), 5000, 0, 0)]) }
+
+    report_wear("FULL", [(2, 101, 0, 0, 0), (2, 101, 0, 0, 0), (2, 102, 9000, 0, 0)], morning + 1h)
+    expect ask_page(0).rows[0].is_shut_out and times() == [0]
+  })
+}
+
+test "whatever fails, a time that was listed stays, and a start makes no drive look fresh" {
+  with_server(() => {
+    for serial in ["a", "b"] { report_wear(serial, [(1, 1, 7, 0, 0)]) }
+    expect times() == [0, 0]
+
+    set_clock(morning + 100m)
+    query = list_query_bytes(0)
+    seen = simulate(() => {
+      report_each("a", [(1, 2, 7)])
+      send("watcher", query, 2s)
+    })
+
+    // The faults include jumps of the clock, so the new time may be any.
+    after = ask_page(0)
+    expect (times()[0] != 0) == (after.rows[0].sequence == 2) and times()[1] == 0
+    if not seen.is_empty() and read_page(query, seen).rows[0].sequence == 2 {
+      expect after == read_page(query, seen)
+    }
+
+    power_loss()
+    move_clock(24h)
+    start([])
+    expect ask_page(0) == after
   })
 }
 

@@ -2,13 +2,21 @@
 // has no secret, so nothing that agrees with it can give one away. It has no limit on epochs.
 import u128
 import ./drives { Counters, Lifetime, Reading, Serial }
-import ./listing { Bookmark, Order, Page, Row }
+import ./listing { Bookmark, Order, Page, ReportTime, Row }
 
-// Each drive's epochs, and each epoch's readings, oldest first.
-pub data Model { max_drives: Size, histories: Map<Text, List<List<Reading>>> = Map() }
+pub data Model {
+  max_drives: Size,
+
+  // Each drive's epochs, and each epoch's readings, oldest first.
+  histories: Map<Text, List<List<Reading>>> = Map(),
+
+  // When each serial's sequence numbers were first heard, in seconds.
+  first_heard: Map<(Text, u64), Int> = Map(),
+}
 
 // Returns the line that the report is logged with, if any, up to its sender.
-pub fn Model.report(edit self, serial: Str, sent: Reading) -> Text? {
+pub fn Model.report(edit self, serial: Str, sent: Reading, second: Int) -> Text? {
+  _ = @first_heard.get_or_insert((serial, sent.sequence), second)
   if not @histories.has(serial) {
     if @histories.size >= @max_drives {
       return "warn: rejected a report reason=\"too_many_drives\" serial=\"{serial}\""
@@ -63,12 +71,16 @@ pub fn Model.lifetime(self, serial: Str) -> Lifetime {
 }
 
 pub fn Model.rows(self) -> List<Row> {
-  @histories.map((serial, epochs) => Row {
-    serial: Serial.of(serial) else panic("it's a serial"),
-    epoch_count: u16(epochs.size),
-    is_shut_out: false,
-    sequence: highest(epochs.flat_map(readings => readings.map(it => it.sequence))),
-    lifetime: @lifetime(serial),
+  @histories.map((serial, epochs) => {
+    sequence = highest(epochs.flat_map(readings => readings.map(it => it.sequence)))
+    Row {
+      serial: Serial.of(serial) else panic("it's a serial"),
+      epoch_count: u16(epochs.size),
+      is_shut_out: false,
+      sequence,
+      lifetime: @lifetime(serial),
+      last_report: ReportTime.of(@first_heard.get((serial, sequence)) else panic("it was heard")),
+    }
   })
 }
 

@@ -1,5 +1,6 @@
 import u128
 import ./drives { Drive, Lifetime, Serial }
+import ./listing { ReportTime }
 import ./model { plain_page }
 import ./samples { morning, reading }
 
@@ -22,7 +23,14 @@ const totals: List<i128> = [
 
 type Pick = Int where 0 <= it < 8
 
-data Sketch { serial: Pick, bytes: Pick, erases: Pick, blocks: Pick, sequence: u64 }
+data Sketch {
+  serial: Pick,
+  bytes: Pick,
+  erases: Pick,
+  blocks: Pick,
+  sequence: u64,
+  last_report: ReportTime?,
+}
 
 fn Sketch.row(self) -> Row {
   lifetime = Lifetime {
@@ -37,6 +45,7 @@ fn Sketch.row(self) -> Row {
     is_shut_out: false,
     sequence: @sequence,
     lifetime,
+    last_report: @last_report,
   }
 }
 

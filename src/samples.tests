@@ -3,7 +3,7 @@
 import cursor
 import u128 { U128 }
 import ./drives { Counters, Lifetime, Reading, Serial }
-import ./listing { Page, Row }
+import ./listing { Page, ReportTime, Row }
 
 // 2027-01-07T07:00:00Z, for reports whose time doesn't matter.
 pub const morning = Moment.from_seconds(1_799_305_200)
@@ -112,6 +112,7 @@ pub fn read_page(query: [u8], bytes: [u8]) -> Page {
         erase_cycles: read_be128(edit fields),
         reallocated_blocks: read_be128(edit fields),
       },
+      last_report: read_time(edit fields),
     })
   }
 
@@ -122,6 +123,11 @@ fn read_flag(edit fields: cursor.Cursor) -> Bool {
   flag = fields.u8()
   expect flag <= 1
   flag == 1
+}
+
+fn read_time(edit fields: cursor.Cursor) -> ReportTime? {
+  seconds = fields.be64()
+  if seconds == 0 { none } else { some(ReportTime.of(seconds) else panic("it's a time")) }
 }
 
 fn read_be128(edit fields: cursor.Cursor) -> i128 {

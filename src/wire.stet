@@ -5,7 +5,7 @@ part wire_lists
 
 import u128 { U128 }
 import ./drives { Counters, Lifetime, Reading, Report, Serial, max_serial_size }
-import ./listing { Bookmark, Order, Page, Row }
+import ./listing { Bookmark, Order, Page, ReportTime, Row }
 
 const magic = "WEAR"
 const version = 1

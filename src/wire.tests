@@ -71,7 +71,7 @@ test "a reply has room for a lifetime of more than 64 bits" {
 }
 
 test "a list query is read as it was written" (id: u32, total: U128) {
-  size: Size = each(135, 136, 1400)
+  size: Size = each(143, 144, 1400)
   for order in Order.all {
     expect parse(list_query_bytes(u8(Int(order)), size: size, id: id))
       == :list(ListQuery { id, order, bookmark: none, size })
@@ -83,8 +83,8 @@ test "a list query is read as it was written" (id: u32, total: U128) {
 }
 
 test "a list query has to be padded with zeros to the size of a reply with one row" {
-  expect parse(list_query_bytes(1)[..each(0..135)]) fails :wrong_size
-  expect parse(with_byte(list_query_bytes(1), each(47, 134, 1399), 1)) fails :bad_padding
+  expect parse(list_query_bytes(1)[..each(0..143)]) fails :wrong_size
+  expect parse(with_byte(list_query_bytes(1), each(47, 142, 1399), 1)) fails :bad_padding
 }
 
 test "a list query needs a known order, and a bookmark that suits it" {
@@ -102,6 +102,7 @@ test "a list reply repeats its query, and has each field of its page" (
   has_more: Bool,
   is_shut_out: Bool,
   sequence: u64,
+  last_report: ReportTime?,
 ) {
   rows = [
     Row {
@@ -110,11 +111,19 @@ test "a list reply repeats its query, and has each field of its page" (
       is_shut_out,
       sequence,
       lifetime: total(1 << 70),
+      last_report,
     },
-    Row { serial: "a", epoch_count: 1, is_shut_out: false, sequence: 0, lifetime: total(7) },
+    Row {
+      serial: "a",
+      epoch_count: 1,
+      is_shut_out: false,
+      sequence: 0,
+      lifetime: total(7),
+      last_report: none,
+    },
   ]
   page = Page { drive_count, has_more, rows: rows[..each(0..=2)] }
-  asked = list_query_bytes(2, "A", u128.max_value, 214, id)
+  asked = list_query_bytes(2, "A", u128.max_value, 230, id)
   :list(query) = parse(asked) else panic("it's a list query")
   bytes = list_reply(query, page)
   expect read_page(asked, bytes) == page
@@ -129,6 +138,7 @@ fn worn_row(serial: Serial, wear: i128) -> Row {
     is_shut_out: true,
     sequence: u64.max_value(),
     lifetime: total(wear),
+    last_report: 1_799_308_800,
   }
 }
 
@@ -137,7 +147,7 @@ const after_b = ListQuery {
   id: 77,
   order: :blocks,
   bookmark: Bookmark { serial: "B", total: U128 { high: 1 } },
-  size: 214,
+  size: 230,
 }
 
 fn reply_with(rows: [Row], has_more: Bool = false) -> List<u8> {
@@ -152,13 +162,23 @@ test "a list reply is read as it was written" {
     == Page { drive_count: 9, has_more, rows }
 }
 
+test "a row's time is read up to the end of the year 9999, and 0 is no time" {
+  last_report: ReportTime? = each(none, 1, 1 << 32, 253_402_300_799)
+  row = Row { ..worn_row("C", 7), last_report }
+  bytes = reply_with([row])
+  expect parse_list_reply(after_b, bytes)?.rows == [row]
+
+  too_late: u64 = each(253_402_300_800, 1 << 63, u64.max_value())
+  expect parse_list_reply(after_b, concat([bytes[..135], too_late.be_bytes()])) is none
+}
+
 test "a list reply has to repeat its query, and have whole rows that fit" {
   good = reply_with([worn_row("C", 7), worn_row("A", 5)])
   for at in 0..47 {
     expect parse_list_reply(after_b, with_byte(good, at, good[at] ^ 1)) is none
   }
 
-  for size in [0, 47, 55, 57, 134, 213] { expect parse_list_reply(after_b, good[..size]) is none }
+  for size in [0, 47, 55, 57, 142, 229] { expect parse_list_reply(after_b, good[..size]) is none }
 
   expect parse_list_reply(after_b, good + [0]) is none
   expect parse_list_reply(after_b, good + row_bytes(worn_row("D", 1))) is none

@@ -3,7 +3,7 @@ part of wire
 
 const list_header_size = header_size + 21  // What a reply repeats.
 const bare_page_size = list_header_size + 9
-const row_size = 79
+const row_size = 87
 
 pub data ListQuery {
   id: u32,
@@ -14,7 +14,7 @@ pub data ListQuery {
 
 // How many rows its reply has room for.
 pub fn ListQuery.max_rows(self) -> Size {
-  claim 56 + 79 * result <= @size < 56 + 79 * (result + 1)
+  claim 56 + 87 * result <= @size < 56 + 87 * (result + 1)
 
   (@size - bare_page_size) / row_size
 }
@@ -25,7 +25,7 @@ spec fn are_zeros(bytes: [u8]) -> Bool {
 
 // README.md's layout, from the serial on.
 spec fn is_list_query(bytes: [u8]) -> Bool {
-  bytes.size >= 135
+  bytes.size >= 143
     and bytes[30] <= 3
     and (are_zeros(bytes[6..26]) or is_padded_serial(bytes[6..26]))
     and (has_total_at(bytes, 31, 0) or (bytes[30] != 0 and not are_zeros(bytes[6..26])))
@@ -108,9 +108,9 @@ spec fn flag(is_set: Bool) -> Int {
   if is_set { 1 } else { 0 }
 }
 
-// Whether these are the 79 bytes that README.md gives for a row.
+// Whether these are the 87 bytes that README.md gives for a row.
 spec fn is_row(bytes: [u8], row: Row) -> Bool {
-  bytes.size == 79
+  bytes.size == 87
     and bytes[..20] == serial_field(row.serial)
     and bytes.be16(20) == some(row.epoch_count)
     and bytes[22] == flag(row.is_shut_out)
@@ -118,6 +118,7 @@ spec fn is_row(bytes: [u8], row: Row) -> Bool {
     and has_total_at(bytes, 31, row.lifetime.bytes_written)
     and has_total_at(bytes, 47, row.lifetime.erase_cycles)
     and has_total_at(bytes, 63, row.lifetime.reallocated_blocks)
+    and (bytes.be64(79) is some(seconds) and seconds == (row.last_report else 0))
 }
 
 spec fn starts_list_reply(bytes: [u8], query: ListQuery, page: Page) -> Bool {
@@ -129,8 +130,8 @@ spec fn starts_list_reply(bytes: [u8], query: ListQuery, page: Page) -> Bool {
 
 // Whether these are the only rows after the first 56 bytes.
 spec fn has_rows(bytes: [u8], rows: [Row]) -> Bool {
-  bytes.size == 56 + 79 * rows.size
-    and every i, row in rows { is_row(bytes[56 + 79 * i..135 + 79 * i], row) }
+  bytes.size == 56 + 87 * rows.size
+    and every i, row in rows { is_row(bytes[56 + 87 * i..143 + 87 * i], row) }
 }
 
 pub fn list_reply(query: ListQuery, page: Page) -> List<u8> {
@@ -162,6 +163,7 @@ fn row_bytes(row: Row) -> List<u8> {
   put_be128(edit bytes, row.lifetime.bytes_written)
   put_be128(edit bytes, row.lifetime.erase_cycles)
   put_be128(edit bytes, row.lifetime.reallocated_blocks)
+  bytes.put_be64(u64(row.last_report else 0))
   bytes
 }
 
@@ -180,7 +182,7 @@ pub fn parse_list_reply(query: ListQuery, bytes: [u8]) -> Page? {
   var rows = List<Row>(), previous = query.bookmark
   for done in 0..(bytes.size - bare_page_size) / row_size {
     invariant rows.size == done
-    invariant every i, row in rows { is_row(bytes[56 + 79 * i..135 + 79 * i], row) }
+    invariant every i, row in rows { is_row(bytes[56 + 87 * i..143 + 87 * i], row) }
 
     at = bare_page_size + done * row_size
     row = try parse_row(bytes[at..at + row_size])
@@ -202,6 +204,7 @@ fn parse_row(bytes: [u8]) -> Row? {
 
   epoch_count = try bytes.be16(20)
   if not 1 <= epoch_count <= drives.max_epochs { return none }
+  seconds = try bytes.be64(79)
   Row {
     serial: try parse_serial(bytes[..max_serial_size]),
     epoch_count,
@@ -212,6 +215,7 @@ fn parse_row(bytes: [u8]) -> Row? {
       erase_cycles: try parse_total(bytes, 47),
       reallocated_blocks: try parse_total(bytes, 63),
     },
+    last_report: if seconds == 0 { none } else { some(try ReportTime.of(seconds)) },
   }
 }
 

@@ -70,8 +70,8 @@ def check_largest_page():
     client.sendto(query, ADDRESS)
     reply = client.recv(65_535)
     assert reply[:56] == header(5, "") + query[26:47] + struct.pack(">QB", DRIVES, 1)
-    serials = [reply[at : at + 20].rstrip(b"\0").decode() for at in range(56, len(reply), 79)]
-    assert serials == ["worn"] + [f"SN-{DRIVES - n}" for n in range(1, 828)]
+    serials = [reply[at : at + 20].rstrip(b"\0").decode() for at in range(56, len(reply), 87)]
+    assert serials == ["worn"] + [f"SN-{DRIVES - n}" for n in range(1, 752)]
 
 
 def check_list():
