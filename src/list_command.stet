@@ -2,15 +2,17 @@
 import net
 import settings
 import tasks
+import time
 import u128 { U128 }
-import ./listing { Bookmark, Order, Page, Row }
+import ./listing { Bookmark, Order, Page, ReportTime, Row }
 import ./wire { ListQuery }
 
 const datagram_size = 1_400
 const max_tries = 5
 const time_per_try = 1s
 
-const heading = "serial\tepochs\tbytes_written\terase_cycles\treallocated_blocks\tsequence\tstatus"
+const heading =
+  "serial\tepochs\tbytes_written\terase_cycles\treallocated_blocks\tsequence\tstatus\tlast_report"
 
 type ListFailed = unreachable(net.NotConnected) | no_socket | no_reply | drives_missing
 
@@ -122,5 +124,16 @@ fn line(row: Row) -> Text {
   wear = row.lifetime
   totals = "{wear.bytes_written}\t{wear.erase_cycles}\t{wear.reallocated_blocks}"
   status = if row.is_shut_out { "shut_out" } else { "ok" }
-  "{row.serial}\t{row.epoch_count}\t{totals}\t{row.sequence}\t{status}"
+  "{row.serial}\t{row.epoch_count}\t{totals}\t{row.sequence}\t{status}\t{time_text(row.last_report)}"
 }
+
+// These sort as text in the order of time, with `-` first.
+fn time_text(last_report: ReportTime?) -> Text {
+  seconds = last_report else return "-"
+  time.Timestamp.of(Moment.from_seconds(seconds)).text()
+}
+
+expect time_text(none) == "-"
+expect time_text(1) == "1970-01-01T00:00:01Z"
+expect time_text(1_835_481_599) == "2028-02-29T23:59:59Z"
+expect time_text(253_402_300_799) == "9999-12-31T23:59:59Z"

@@ -2,7 +2,7 @@
 import tasks
 import u128 { U128 }
 import server/scenarios {
-  Checkpoint, CommandResult, checkpoint, move_clock, power_loss, run_command, send_sigterm,
+  Checkpoint, CommandResult, checkpoint, kill, move_clock, power_loss, run_command, send_sigterm,
   set_disk_fault, start, stored_rows, udp_connect_to, wait, write_bytes,
 }
 import ./drives { Counters, Lifetime, Reading }
@@ -880,7 +880,8 @@ test "whatever fails, a time that was listed stays, and a start makes no drive l
 
 // What `list` prints for these lines, which are given with spaces for tabs.
 fn listed(lines: [Str]) -> CommandResult {
-  heading = "serial epochs bytes_written erase_cycles reallocated_blocks sequence status\n"
+  heading =
+    "serial epochs bytes_written erase_cycles reallocated_blocks sequence status last_report\n"
   CommandResult { stdout: (heading + lines.map(line => line + "\n").join("")).replace(" ", "\t") }
 }
 
@@ -888,14 +889,14 @@ fn list(options: Str, port: Int = 8090) -> CommandResult {
   run_command("list --from 127.0.0.1:{port} {options}")
 }
 
-const full_line = "FULL 100 1844674407370955161500 0 0 100 shut_out"
+const full_line = "FULL 100 1844674407370955161500 0 0 100 shut_out 2027-01-07T07:00:00Z"
 
 const five_lines: List<Text> = [
   full_line,
-  "A 1 9000 50 0 5 ok",
-  "B 2 5400 13 3 3 ok",
-  "a 1 5300 2 9 7 ok",
-  "AA 1 5200 13 0 9 ok",
+  "A 1 9000 50 0 5 ok 2027-01-07T07:00:00Z",
+  "B 2 5400 13 3 3 ok 2027-01-07T07:00:00Z",
+  "a 1 5300 2 9 7 ok 2027-01-07T07:00:00Z",
+  "AA 1 5200 13 0 9 ok 2027-01-07T07:00:00Z",
 ]
 
 fn report_five_drives() {
@@ -903,10 +904,10 @@ fn report_five_drives() {
   report_wear("B", [(1, 3, 400, 1, 0)])
   report_wear("A", [(1, 5, 9000, 50, 0)])
   for n in 1..=100 {
-    report_each("FULL", [(u32(101 - n), u64(n), u64.max_value())])
+    report_wear("FULL", [(u32(101 - n), u64(n), u64.max_value(), 0, 0)])
   }
 
-  report_each("FULL", [(2, 101, 0)])
+  report_wear("FULL", [(2, 101, 0, 0, 0)])
 }
 
 test "with no drives, list prints its heading alone" {
@@ -932,8 +933,12 @@ test "list prints the most worn drives, with exact totals, before and after a re
 test "list orders and keeps drives by the chosen total" {
   with_server(() => {
     report_five_drives()
-    expect list("--by blocks --at-least 3") == listed(["a 1 5300 2 9 7 ok", "B 2 5400 13 3 3 ok"])
-    expect list("--by blocks --at-least 3 --top 1") == listed(["a 1 5300 2 9 7 ok"])
+    expect list("--by blocks --at-least 3") == listed([
+      "a 1 5300 2 9 7 ok 2027-01-07T07:00:00Z",
+      "B 2 5400 13 3 3 ok 2027-01-07T07:00:00Z",
+    ])
+    expect list("--by blocks --at-least 3 --top 1")
+      == listed(["a 1 5300 2 9 7 ok 2027-01-07T07:00:00Z"])
     expect list("--by blocks --at-least 3 --top 0") == listed([])
     expect list("--by blocks --at-least 10") == listed([])
     expect list("--by erases") == listed([1, 4, 2, 3, 0].map(at => five_lines[at]))
@@ -964,9 +969,50 @@ test "a bad option for list exits with 2, and so does a collector with no addres
 fn report_many_drives() -> List<Text> {
   report_five_drives()
   serials = List.filled_by(100, i => "N{i.zero_pad(3)}")
-  for serial in serials { report_each(serial, [(1, 1, 7)]) }
+  for serial in serials { report_wear(serial, [(1, 1, 7, 0, 0)]) }
 
-  five_lines + serials.map(serial => "{serial} 1 7 0 0 1 ok")
+  five_lines + serials.map(serial => "{serial} 1 7 0 0 1 ok 2027-01-07T07:00:00Z")
+}
+
+test "a drive's line says when it last reported, be it idle or rebuilt, and a kill changes none" {
+  with_server(() => {
+    others = report_many_drives()[1..]
+    report_wear("Q", [(1, 1, 20_000, 0, 0)], morning + 1h + 900ms)
+    query = list_query_bytes(0, "N099", size: 143)
+    reply = send("operator", query)
+    page = read_page(query, reply)
+    expect reply.size == 143 and page.drive_count == 106 and outline(page) == "Q ..."
+    expect reply.be64(135) == 1_799_308_800
+    expect list("--top 2") == listed([full_line, "Q 1 20000 0 0 1 ok 2027-01-07T08:00:00Z"])
+
+    report_wear("Q", [(1, 2, 20_000, 0, 0)], morning + 2h)
+    expect list("") == listed([full_line, "Q 1 20000 0 0 2 ok 2027-01-07T09:00:00Z"] + others)
+
+    report_wear("Q", [(0, 3, 50, 0, 0)], morning + 3h)
+    rebuilt = listed([full_line, "Q 2 20050 0 0 3 ok 2027-01-07T10:00:00Z"] + others)
+    expect list("") == rebuilt
+
+    set_clock(morning + 4h)
+    expect send("operator", query_bytes("Q", size: 1400)).size == 130
+    kill()
+    start(["TZ=Asia/Tokyo"])
+    expect list("") == rebuilt
+  })
+}
+
+test "a list reply has as many rows of 87 bytes as fit, and a query too small for one gets none" {
+  with_server(() => {
+    _ = report_many_drives()
+    for (asked, sent) in [(229, 143), (230, 230), (1400, 1361)] {
+      expect send("operator", list_query_bytes(1, size: asked)).size == sent
+    }
+
+    expect ask_page(1).rows.size == 15
+
+    since = checkpoint()
+    expect send("operator", list_query_bytes(1, size: 142), 5s).is_empty()
+    expect since.was_logged(`rejected a datagram reason="wrong_size"`)
+  })
 }
 
 // Passes each query from port 8091 to the collector. `pass` is given the collector's socket, how
@@ -1058,7 +1104,8 @@ test "list prints each drive once, even one whose wear leaps while it runs" {
       // N000 is on the first page, which is read before its leap.
       lines = report_many_drives()
       (options, count) = each(("", 105), ("--at-least 7", 105), ("--top 30", 30))
-      expected = [full_line, "N099 1 10000 0 0 2 ok"] + lines[1..104]
+      set_clock(morning + 1h)
+      expected = [full_line, "N099 1 10000 0 0 2 ok 2027-01-07T08:00:00Z"] + lines[1..104]
       expect list(options, port: 8091) == listed(expected[..count])
     },
   )

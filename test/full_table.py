@@ -3,6 +3,7 @@
 
 The test runner sets PROGRAM and PORT, and starts this in an empty folder.
 """
+import calendar
 import itertools
 import os
 import socket
@@ -75,14 +76,20 @@ def check_largest_page():
 
 
 def check_list():
+    """Returns each drive's time, in seconds."""
     worn = f"worn\t{EPOCHS}\t" + f"{MOST * EPOCHS}\t" * 3 + f"{EPOCHS - 1}\tshut_out"
     others = [f"SN-{number}\t1\t{number}\t2\t3\t1\tok" for number in range(DRIVES - 1, 0, -1)]
-    for order, lines in ("bytes", others), ("erases", sorted(others)):
+    times = {}
+    for order, lines, zone in ("bytes", others, "UTC0"), ("erases", sorted(others), "JST-9"):
         command = [os.environ["PROGRAM"], "list", "--from", "%s:%d" % ADDRESS, "--by", order]
         began = time.monotonic()
-        printed = subprocess.run(command, capture_output=True, text=True, check=True).stdout
+        printed = subprocess.check_output(command, text=True, env={**os.environ, "TZ": zone})
         assert time.monotonic() - began < 10
-        assert printed.splitlines()[1:] == [worn] + lines
+        rows = [line.rsplit("\t", 1) for line in printed.splitlines()[1:]]
+        assert [wear for wear, _ in rows] == [worn] + lines
+        for wear, shown in rows:
+            assert times.setdefault(wear, shown) == shown, "the time zone changed a time"
+    return [calendar.timegm(time.strptime(it, "%Y-%m-%dT%H:%M:%SZ")) for it in times.values()]
 
 
 def check_folder():
@@ -95,8 +102,11 @@ def check_folder():
 os.umask(0)
 server = start()
 try:
+    first_second = int(time.time())
     fill()
-    check_list()
+    last_second = int(time.time())
+    times_before = check_list()
+    assert first_second <= min(times_before) and max(times_before) <= last_second
     server.kill()
     server.wait()
 
@@ -105,7 +115,7 @@ try:
     client.sendto(b"", ADDRESS)
     check()
     check_largest_page()
-    check_list()
+    assert check_list() == times_before
     server.terminate()
     assert server.wait(10) == 0
     check_folder()
