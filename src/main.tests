@@ -8,6 +8,7 @@ import server/scenarios {
 import ./drives { Counters, Lifetime, Reading }
 import ./listing { Order, Page, Row }
 import ./model { Model, bookmark_of, plain_page }
+import ./old_data
 import ./samples {
   Answer, counters, list_query_bytes, morning, only_bytes, query_bytes, read_page, read_reply,
   reading, report_bytes, total, with_byte,
@@ -997,6 +998,35 @@ test "a drive's line says when it last reported, be it idle or rebuilt, and a ki
     kill()
     start(["TZ=Asia/Tokyo"])
     expect list("") == rebuilt
+  })
+}
+
+test "a drive in old saved data has no time until it reports again" {
+  journal = old_data.journal()
+  files: List<(Str, [u8])> = [
+    ("data/state.0", old_data.other_journal.bytes),
+    ("data/state.1", journal[..]),
+    ("data/state.end", old_data.journal_end.bytes),
+  ]
+  scenarios.run(main, settings: ["--listen", "127.0.0.1:8090"], files: files, () => {
+    without_time = "OLD 1 700 1 0 9 ok -"
+    expect send("operator", list_query_bytes(0)).be64(135) == 0
+    expect list("") == listed([without_time])
+
+    send_sigterm()
+    start([])
+    expect list("") == listed([without_time])
+
+    // Neither a repeat nor another drive's report gives it one.
+    report_wear("OLD", [(5, 9, 700, 1, 0)])
+    report_wear("NEW", [(1, 1, 7, 0, 0)])
+    kill()
+    start([])
+    new_line = "NEW 1 7 0 0 1 ok 2027-01-07T07:00:00Z"
+    expect list("") == listed([without_time, new_line])
+
+    report_wear("OLD", [(5, 10, 800, 1, 0)], morning + 5h)
+    expect list("") == listed(["OLD 1 800 1 0 10 ok 2027-01-07T12:00:00Z", new_line])
   })
 }
 
