@@ -68,6 +68,12 @@ fn receive(socket: net.Socket, inbox: Inbox) -> Bool {
       and (last Udp.receive returned :ok(_, sender) and arrival.sender == sender)
   }
 
+  // Its time is read from the clock after it's received, and not before the wait for it.
+  claim before queue.put<Arrival>(_, arrival) {
+    (after wire.parse returned _ { Clock.now called })
+      and (last Clock.now returned now and arrival.at == now)
+  }
+
   var bytes = List<u8>(), rejections = Warnings()
   bytes.reserve(max_datagram_size + 1)  // Receiving is faster with room to spare.
   loop {

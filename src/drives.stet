@@ -305,3 +305,21 @@ pub fn repeat_changes_nothing(
   _ = drive.merge(reading, arrived_again)
   drive == before
 }
+
+// Drives that differ only in their times stay that way, and give a reading the same outcome,
+// whenever it reaches each of them.
+pub proof fn time_plays_no_part(
+  one: Drive,
+  other: Drive,
+  reading: Reading,
+  arrived: Moment,
+  other_arrived: Moment,
+) {
+  require one.without_time() == other.without_time()
+
+  spec merged = one.merged(reading, arrived)
+  spec other_merged = other.merged(reading, other_arrived)
+  claim merged.0.without_time() == other_merged.0.without_time() and merged.1 == other_merged.1
+}
+
+spec fn Drive.without_time(self) -> Drive { Drive { ..self, last_report: none } }

@@ -65,6 +65,30 @@ pub fn repeat_leaves_table_alone(
   proof_only(identical(state, after_once) and not outcome.is_accepted())
 }
 
+// A drive that has gone quiet never looks fresh, whatever other drives send and however often the
+// network repeats its own old reports.
+pub fn quiet_drive_keeps_its_time(
+  edit state: State,
+  serial: Serial,
+  reports: [Received],
+  max_drives: Size,
+) -> ProofOnly<Bool> {
+  proved require state.drive_of(serial) is some(drive) and every received in reports {
+    received.report.serial != serial or received.report.reading.sequence <= drive.newest.sequence
+  }
+
+  claim result
+
+  spec before = state.drive_of(serial)
+  for received in reports {
+    invariant state.drive_of(serial) == before
+
+    _ = state.merge(received.report, received.at, max_drives)
+  }
+
+  proof_only(state.drive_of(serial) == before)
+}
+
 // The two tables have the same drives, though their secrets may differ. Two new tables do.
 spec fn are_alike(one: State, other: State) -> Bool {
   one.is_valid()

@@ -66,6 +66,17 @@ pub fn Row.new(serial: Serial, drive: Drive) -> Row {
     and result.is_shut_out == drive.is_past_last_epoch
     and result.sequence == drive.newest.sequence
 
+  // The time is rounded down, and there's none only if the drive has none that a row can show.
+  claim if result.last_report is some(second) {
+    drive.last_report is some(arrived)
+      and 1_000_000 * second <= arrived.micros() < 1_000_000 * (second + 1)
+  }
+
+  claim if drive.last_report is some(arrived)
+      and 1_000_000 <= arrived.micros() < 1_000_000 * 253_402_300_800 {
+    result.last_report is not none
+  }
+
   epochs = drive.epochs()
   Row {
     serial,
