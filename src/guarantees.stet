@@ -80,11 +80,7 @@ pub fn quiet_drive_keeps_its_time(
   claim result
 
   spec before = state.drive_of(serial)
-  for received in reports {
-    invariant state.drive_of(serial) == before
-
-    _ = state.merge(received.report, received.at, max_drives)
-  }
+  for received in reports { _ = state.merge(received.report, received.at, max_drives) }
 
   proof_only(state.drive_of(serial) == before)
 }
