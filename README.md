@@ -6,7 +6,7 @@ A UDP server that merges the wear counters that storage drives report, and answe
 
 The table is saved in the `--data` folder. It holds 100,000 drives unless you set `--max-drives`, each with up to 100 epochs. Allow 900 MB of memory and 3 GB of disk for that many, since any sender can fill it. It then uses up to about 600 MB, and the store stops adding data once three quarters of its memory is in use.
 
-Rejected datagrams and new epochs are logged on standard error. An epoch's line may be lost in a crash, so the saved table is the record. Reports aren't signed, so read "What a forged report can do" before you deploy it. Nor are queries, so **anyone who can reach the collector can learn every serial,** and each drive's wear.
+Rejected datagrams and new epochs are logged on standard error. An epoch's line may be lost in a crash, so the saved table is the record. Reports aren't signed, so read "What a forged report can do" before you deploy it. Nor are queries, so **anyone who can reach the collector can learn every serial,** and each drive's wear and when it last reported.
 
 This sends a report from before a rebuild and one from after it, and prints `2 epochs, 5300 bytes written`:
 
@@ -31,9 +31,9 @@ print(int.from_bytes(reply[32:34], "big"), "epochs,", int.from_bytes(reply[34:50
 `list` asks a running collector for its drives, and opens no data folder. It prints them with tabs between the fields:
 
     $ tmp/main list --from 127.0.0.1:9125 --by blocks --at-least 3
-    serial  epochs  bytes_written  erase_cycles  reallocated_blocks  sequence  status
-    a       1       5300           2             9                   7         ok
-    B       2       5400           13            3                   3         ok
+    serial  epochs  bytes_written  erase_cycles  reallocated_blocks  sequence  status  last_report
+    a       1       5300           2             9                   7         ok      2027-01-07T08:00:00Z
+    B       2       5400           13            3                   3         ok      2026-11-30T21:14:05Z
 
 | Option | Meaning |
 |-|-|
@@ -43,7 +43,13 @@ print(int.from_bytes(reply[32:34], "big"), "epochs,", int.from_bytes(reply[34:50
 
 The sequence number is the drive's highest accepted one. The status is `shut_out` for a drive that's rejected for `too_many_epochs`, and otherwise `ok`.
 
-It reads the whole fleet by serial and then sorts it, so a drive whose wear is rising fast can't slip past. 100,000 drives take about half a second on the same machine. Each page of 17 waits for a round trip and for earlier reports to be saved, so a distant collector is slower, and thousands of reports a second can make it take over 10 seconds.
+`last_report` is when the drive's last accepted report arrived, by the collector's clock and always in UTC. An idle drive's next report counts, though it has no new wear. A repeated, late or rejected one doesn't, so a drive that's shut out or being ignored (see below) looks quiet even while it's sending. If the clock is set back, a drive's next time follows it. A drive that was saved before the collector kept times has `-` until its next report is accepted. Once a time is saved, a build from before then refuses the data folder, so back it up if you may go back.
+
+The times sort as text, with `-` before any date. This finds the drives that have been quiet since 7 December 2026 began, along with those that have no time:
+
+    tmp/main list --from 127.0.0.1:9125 | LC_ALL=C awk -F '\t' 'NR == 1 || $8 < "2026-12-07"'
+
+`list` reads the whole fleet by serial and then sorts it, so a drive whose wear is rising fast can't slip past. 100,000 drives take about half a second on the same machine. Each page of 15 waits for a round trip and for earlier reports to be saved, so a distant collector is slower, and thousands of reports a second can make it take over 10 seconds.
 
 It sends each query up to five times, a second apart. If it can't get the whole fleet, it prints nothing, says why on standard error and exits with 1. A bad option exits with 2.
 
@@ -62,6 +68,7 @@ If those lines keep coming for a drive, its firmware has probably started its se
 ## What a forged report can do
 Anyone who can reach the collector can list every serial, and send a report for any of them. They can:
 - Inflate a drive's totals, with high counters or with false rebuilds.
+- Make a dead drive look as if it has just reported.
 - Silence a drive for good, with a huge sequence number or by using up its 100 epochs.
 - Fill the table with invented serials, so that new drives are rejected. Their epochs can add 700 MB to the log.
 
@@ -102,14 +109,14 @@ A **reply** lists as many epochs as fit, oldest first. The drive's last epoch is
 | 34 | 3 × 16 | Lifetime bytes written, erase cycles, reallocated blocks |
 | 82 | 3 × 8 each | Each epoch's bytes written, erase cycles, reallocated blocks |
 
-A **list query** is at least 135 bytes. Its reply is never larger than it is, so add 79 bytes for each row after the first. The header's serial and the total are a *bookmark*, which needn't match any drive, and the page has only drives that come strictly after it. A serial of all zeros means the beginning.
+A **list query** is at least 143 bytes. Its reply is never larger than it is, so add 87 bytes for each row after the first. The header's serial and the total are a *bookmark*, which needn't match any drive, and the page has only drives that come strictly after it. A serial of all zeros means the beginning.
 
 | Offset | Bytes | Field |
 |-|-|-|
 | 26 | 4 | Any id |
 | 30 | 1 | Order: 0 by serial, in byte order. 1, 2 and 3 by lifetime bytes written, erase cycles and reallocated blocks, highest first, with ties by serial |
 | 31 | 16 | The bookmark's total, which has to be 0 at the beginning and in order 0 |
-| 47 | 88 or more | Zeros |
+| 47 | 96 or more | Zeros |
 
 A **list reply** repeats the query's first 47 bytes, apart from the kind, and has as many rows as fit. Yes is 1 and no is 0.
 
@@ -117,7 +124,9 @@ A **list reply** repeats the query's first 47 bytes, apart from the kind, and ha
 |-|-|-|
 | 47 | 8 | How many drives the table has |
 | 55 | 1 | Whether more follow this page |
-| 56 | 79 each | Each row's padded serial (20), number of epochs (2), whether it's shut out (1), highest accepted sequence number (8) and three lifetime totals (16 each) |
+| 56 | 87 each | Each row's padded serial (20), number of epochs (2), whether it's shut out (1), highest accepted sequence number (8), three lifetime totals (16 each) and time of its last accepted report (8) |
+
+The time is in whole seconds since 1970 began in UTC, rounded down. It's 0 for a drive that has none.
 
 A *walk* starts at the beginning, and uses each page's last row as the next bookmark. It never lists a drive twice, but it can miss one if the total that it's ordered by rises meanwhile. To see every drive, walk in order 0.
 
@@ -128,7 +137,7 @@ src/guarantees.stet has the rules that span several reports, and src/walks.stet 
 
 **The table**
 - From one query to the next, no lifetime total falls and no closed epoch changes, whatever the reports say and whatever their order. No saved change drops a drive.
-- A report that arrives again leaves the table exactly as it was, even with others in between. That includes a drive's first report and a rejected one, as long as `--max-drives` stays the same.
+- A report that arrives again leaves the table exactly as it was, at any time and even with others in between. That includes a drive's first report and a rejected one, as long as `--max-drives` stays the same.
 - A report whose sequence number isn't above all of its drive's accepted ones changes nothing, so it's never taken for a rebuild. It's rejected as `sequence_far_behind` exactly when that number is less than half of the highest. Logging that is only tested.
 - A new drive is accepted exactly when the table has room. A known drive's newer report is always accepted, until the drive is rebuilt with all 100 epochs used. From then on, that drive never changes.
 - For a known drive, an accepted report opens an epoch with its own counters exactly when it shows a rebuild by the rule above. Otherwise each of the open epoch's totals becomes the higher of the two.
@@ -137,12 +146,18 @@ src/guarantees.stet has the rules that span several reports, and src/walks.stet 
 - A query for an accepted report's serial finds an epoch with at least that report's counters, then and after any later reports.
 - A report never touches a drive that's stored under another serial, even if their hashes are equal.
 
+**A drive's time**
+- The clock is read for each report after it's received, and that time goes with it into the table.
+- An accepted report sets its drive's time to that, even with no new wear or an earlier clock. No other report changes it, so a quiet drive keeps its time whatever other drives send, and however often its old reports are repeated.
+- The collector changes the table only to merge reports, and so never for a query or as it starts.
+- What becomes of a report, and its drive's epochs afterward, don't depend on any time. Nor does a row's place in an order.
+
 **The secret**
 - It's 16 bytes from the system's random source, and never changes once it's saved. A serial is placed by its SipHash-2-4 under that secret.
 - What becomes of a report, and which epochs a query finds, don't depend on it.
 
 **Listings** come from a copy of the drives' rows that's kept sorted in memory. That it keeps up with the saved table is only tested.
-- A row that's made from a drive has the number of epochs and the totals that a query shows for that drive.
+- A row that's made from a drive has the number of epochs and the totals that a query shows for that drive. It has the drive's time, rounded down to a second, for any time from 1970-01-01T00:00:01Z to the end of 9999, and none for a drive that has none.
 - A page has the copy's first drives after the bookmark, in order and as many as fit, with the right count and the right word on whether more follow. Reading it changes no row, and saves nothing.
 - As long as no drive is dropped from the copy and no total falls, a walk lists no drive twice. A finished walk has every drive that was there when it began and whose total in that order stayed the same.
 - Of the rows that it has read, `list` keeps the first that qualify, in the chosen order, and without `--top` it keeps each of them once. It prints nothing until it has read the fleet, and uses no files.
@@ -155,16 +170,17 @@ src/guarantees.stet has the rules that span several reports, and src/walks.stet 
 - Each datagram that's received goes to the parser whole. It's queued, once and with its sender, only if the parser accepts it. The task that receives it can't send anything or reach the table.
 - Each batch that's taken from that queue is handled once. Its reports are handed to the store in order. Then, until the time for its replies runs out, each query gets one reply, sent to its sender and built from its serial's epochs in the saved table, or for a list query from the page that it asked for. The collector sends no other datagram.
 
-**Where the proofs stop.** They take the libraries' word for the store's rows, sorting, the queue, the socket, random bytes and SipHash. They're about the table as a value, and not about the disk. They say nothing of how long a report or a query takes, or of what that might give away about the secret.
+**Where the proofs stop.** They take the libraries' word for the store's rows, sorting, the queue, the socket, the clock, random bytes and SipHash. They're about the table as a value, and not about the disk. They say nothing of how long a report or a query takes, or of what that might give away about the secret.
 
 ## What's checked at run time
 Before each write, the store also checks that no total has fallen, no closed epoch has changed and the secret is the same. It saves nothing if one has.
 
 ## What's only tested
 - That the parts add up to a working server. It's compared with a plain model, and the built program is run with a full table.
-- That a total which a reply has shown survives crashes, power failures and disk faults.
+- That a total or a time which a reply has shown survives crashes, power failures and disk faults.
+- That data from before times were kept still opens, and its drives have no time until they report.
 - That listings show the saved table as it is at that moment, through restarts and disk faults, and don't depend on the secret.
-- That `list` asks for every page, tries again, ignores other replies and prints the lines above, within 10 seconds for a full table.
+- That `list` asks for every page, tries again, ignores other replies and prints the lines above, with their times in UTC, within 10 seconds for a full table.
 - That no wear is counted twice in a simulated fleet whose reports are lost, repeated and delayed.
 - That serials crafted against one secret are spread out under another, and that only their owner can read the files that hold the secret.
 - That 100,000 datagrams can wait for the disk, and that a shutdown saves them.
