@@ -135,21 +135,23 @@ Anything but a report, a query or a list query is malformed.
 ## What's proved
 src/guarantees.stet has the rules that span several reports, and src/walks.stet those that span several pages. The other claims are at the top of their functions.
 
-**The table**
-- From one query to the next, no lifetime total falls and no closed epoch changes, whatever the reports say and whatever their order. No saved change drops a drive.
+**Every saved change**
+- From one query to the next, no lifetime total falls, no closed epoch changes and no drive is dropped, whatever the reports say and whatever their order.
+- The collector saves a change only when it has reports to merge, and so never for a query or as it starts.
+
+**Merging a report.** These rules, and those for a drive's time, are proved of the merge. That the collector changes nothing else when it saves a batch of reports is only tested. A batch that can't be saved, as on a full disk, is dropped.
 - A report that arrives again leaves the table exactly as it was, at any time and even with others in between. That includes a drive's first report and a rejected one, as long as `--max-drives` stays the same.
 - A report whose sequence number isn't above all of its drive's accepted ones changes nothing, so it's never taken for a rebuild. It's rejected as `sequence_far_behind` exactly when that number is less than half of the highest. Logging that is only tested.
 - A new drive is accepted exactly when the table has room. A known drive's newer report is always accepted, until the drive is rebuilt with all 100 epochs used. From then on, that drive never changes.
 - For a known drive, an accepted report opens an epoch with its own counters exactly when it shows a rebuild by the rule above. Otherwise each of the open epoch's totals becomes the higher of the two.
 - A drive whose power-on count doesn't fall, and whose bytes written stays at half of its open epoch's or more, never gets a new epoch, in whatever order its reports arrive.
-- Take two newer reports with less than half of the open epoch's bytes, where nothing falls from the first to the second. If the drive has room, they give the same one new epoch in order, swapped, or with the first one lost.
+- A rebuilt drive's first two reports give the same one new epoch whether they arrive in order, swapped, or with the first one lost. That's if the drive has an epoch to spare, both reports have less than half of the old epoch's bytes, and no count falls from the first to the second.
 - A query for an accepted report's serial finds an epoch with at least that report's counters, then and after any later reports.
 - A report never touches a drive that's stored under another serial, even if their hashes are equal.
 
 **A drive's time**
 - The clock is read for each report after it's received, and that time goes with it into the table.
 - An accepted report sets its drive's time to that, even with no new wear or an earlier clock. No other report changes it, so a quiet drive keeps its time whatever other drives send, and however often its old reports are repeated.
-- The collector changes the table only to merge reports, and so never for a query or as it starts.
 - What becomes of a report, and its drive's epochs afterward, don't depend on any time. Nor does a row's place in an order.
 
 **The secret**
@@ -158,15 +160,16 @@ src/guarantees.stet has the rules that span several reports, and src/walks.stet 
 
 **Listings** come from a copy of the drives' rows that's kept sorted in memory. That it keeps up with the saved table is only tested.
 - A row that's made from a drive has the number of epochs and the totals that a query shows for that drive. It has the drive's time, rounded down to a second, for any time from 1970-01-01T00:00:01Z to the end of 9999, and none for a drive that has none.
-- A page has the copy's first drives after the bookmark, in order and as many as fit, with the right count and the right word on whether more follow. Reading it changes no row, and saves nothing.
+- A page has the copy's first drives after the bookmark, in order and as many as fit, and says correctly how many drives there are and whether more follow. Reading it changes no row, and saves nothing.
 - As long as no drive is dropped from the copy and no total falls, a walk lists no drive twice. A finished walk has every drive that was there when it began and whose total in that order stayed the same.
-- Of the rows that it has read, `list` keeps the first that qualify, in the chosen order, and without `--top` it keeps each of them once. It prints nothing until it has read the fleet, and uses no files.
+- `list`'s sorting step keeps only rows that qualify, and puts them in order. Without `--top`, it keeps each of them once. With it, it keeps the right number, and leaves out no row that comes before one that it keeps. That it then repeats no row is only tested.
+- `list` uses no files.
 
 **The datagrams**
 - The parser accepts exactly the reports, queries and list queries above, and reads each field from its offset.
 - A reply has the fields above, with exact totals and as many epochs as fit, and is never larger than its query.
-- A list reply has its page's fields at the offsets above, and is never larger than its query. `list` takes a reply only if it repeats the query and has those fields.
-- Parsing, merging into a drive and building a reply can't panic.
+- A list reply has its page's fields at the offsets above, and is never larger than its query. `list`'s parser takes a reply only if it repeats the query and has those fields.
+- Parsing, merging into a drive and writing out a reply's bytes can't panic.
 - Each datagram that's received goes to the parser whole. It's queued, once and with its sender, only if the parser accepts it. The task that receives it can't send anything or reach the table.
 - Each batch that's taken from that queue is handled once. Its reports are handed to the store in order. Then, until the time for its replies runs out, each query gets one reply, sent to its sender and built from its serial's epochs in the saved table, or for a list query from the page that it asked for. The collector sends no other datagram.
 
@@ -180,7 +183,8 @@ Before each write, the store also checks that no total has fallen, no closed epo
 - That a total or a time which a reply has shown survives crashes, power failures and disk faults.
 - That data from before times were kept still opens, and its drives have no time until they report.
 - That listings show the saved table as it is at that moment, through restarts and disk faults, and don't depend on the secret.
-- That `list` asks for every page, tries again, ignores other replies and prints the lines above, with their times in UTC, within 10 seconds for a full table.
+- That `list` asks for every page, tries again, ignores other replies, and prints nothing unless it has the whole fleet.
+- That `list` follows its options and prints the lines above, with their times in UTC, within 10 seconds for a full table.
 - That no wear is counted twice in a simulated fleet whose reports are lost, repeated and delayed.
 - That serials crafted against one secret are spread out under another, and that only their owner can read the files that hold the secret.
 - That 100,000 datagrams can wait for the disk, and that a shutdown saves them.
