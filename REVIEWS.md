@@ -53,3 +53,43 @@ them, and README.md now says that those parts are only tested.
 - `list` ignores `--by`.
 - `list` prints a line before it has read the fleet, by `Console.line`.
 - The change that saves a batch first sets a drive's time, even for a repeated report.
+
+## 2027-01-07, at a54855b
+One minor bug, and one more gap for the owner. No total or time was wrong, and nothing saved was lost.
+
+### What was tried
+All on the built program, and where the review above didn't look.
+- Upgrades from folders that two earlier builds wrote (9ced9cb and 37e8b11), after a clean stop and
+  after a kill, and going back before and after a time was saved.
+- Upgrading the largest table under a limit of 900 MB, with kills and SIGTERM during that start.
+- The disk's peak over 32 more rounds of reports on that table, and stops while its journal was
+  being rewritten. Without an upgrade, the peak was 2.1 GB.
+- Memory that runs short, at limits from 32 to 900 MB, and a restart afterward. `--max-drives` at 0,
+  lowered below the table's size, and raised to millions.
+- Errors injected into the real writes, syncs, sends and receives, and a sync that took 40 s.
+- A kill, new drives and an empty collector in the middle of a `list`. `list` onto a full device.
+- Closed standard streams, other signals, a second collector on the same port, and SIGTERM in a flood.
+
+### Bug
+**An upgrade after a crash can take 4.1 GB of disk, where README.md says to allow 3 GB.**
+- Input: with 37e8b11, the last build without times, fill 100,000 drives with 100 epochs each, using
+  serials of 20 characters and counters near 2^64. Kill it when its journal is near its largest, which
+  was 1.35 GB. Start this build on that folder, and at once send every drive newer reports, round
+  after round, at about 30,000 a second.
+- Right answer: the folder stays within 3 GB, which README.md gives as enough for whatever a sender
+  fills the table with.
+- What it did: the folder passed 3 GB after 20 s and peaked at 4.1 GB, in both of two runs. Then it
+  shrank, and every report had been saved. At 7,000 reports a second it peaked at 2.9 GB, and an
+  upgrade after a clean stop at 2.0 GB. A disk of just 3 GB wasn't tried.
+
+### For the owner to decide
+The seven gaps above still stand. README.md says that the store stops adding data at three quarters
+of its memory, but not this:
+
+8. **A restart takes up to a third more memory for the same table, so a collector that had room can
+   come back full.** With `STET_MEMORY=64M`, the drives `SN0000000` to `SN0099999` each send
+   (5, 1, 1000), with 1 erase cycle, and then (5, 2, 70000). All 100,000 second reports are saved. With
+   a clean restart between the two, memory goes from 47 to 60 MB and none is saved, so the whole
+   fleet looks quiet. The start gives no warning, and then the log says `memory is full`. Waiting 90 s
+   or restarting again doesn't help, but a higher limit does. The same happens at 900 MB with 1,500,000
+   drives, which go from 558 to 709 MB. README.md's 900 MB for 100,000 drives was enough.
