@@ -5,7 +5,9 @@ import os
 import struct
 import time
 
-from harness import ADDRESS, ask, client, header, kill, listed, query_ids, report, start, stop
+from harness import (
+    ADDRESS, ask, client, header, kill, listed, query_ids, report, report_all, start, stop,
+)
 
 DRIVES = 100_000  # the default limit
 EPOCHS = 100
@@ -19,10 +21,7 @@ def fill():
         report("worn", 1_000 - sequence, sequence, (MOST, MOST, MOST))
     ask("worn")
 
-    for number in range(1, DRIVES + 1):
-        report(f"SN-{number}", 1, 1, (number, 2, 3))
-        if number % 100 == 0:
-            ask("worn")  # Waiting for a reply keeps the socket's buffer from overflowing.
+    report_all((f"SN-{number}", 1, 1, (number, 2, 3)) for number in range(1, DRIVES + 1))
 
 
 def check():

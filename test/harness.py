@@ -58,8 +58,21 @@ def ask(serial, size=130):
     return lifetime, list(struct.iter_unpack(">3Q", reply[82:]))
 
 
+def report_all(reports):
+    """Sends each of `report`'s arguments, and returns once the collector has handled them all."""
+    for sent, arguments in enumerate(reports, 1):
+        report(*arguments)
+        if sent % 100 == 0:
+            ask("-")  # Waiting for a reply keeps the socket's buffer from overflowing.
+    ask("-")
+
+
 def listed(*options, **settings):
     """Returns the lines that `list` prints below its heading."""
     command = [os.environ["PROGRAM"], "list", "--from", "%s:%d" % ADDRESS, *options]
     printed = subprocess.check_output(command, text=True, env={**os.environ, **settings})
     return printed.splitlines()[1:]
+
+
+def listings():
+    return [listed("--by", order) for order in ("serial", "bytes", "erases", "blocks")]
