@@ -122,11 +122,13 @@ pub fn padded(serial: Serial) -> Padded {
   field
 }
 
-// A key that sorts as a listing does.
-pub type Rank = (u64, u64, Padded)
+// A key that sorts as a listing does. With whole u64s, padding would make it 40 bytes and not 36.
+pub type Rank = ((u32, u32), (u32, u32), Padded)
+
+fn halves(whole: u64) -> (u32, u32) { (u32(whole >> 32), u32.wrap(whole)) }
 
 pub fn Bookmark.rank(self) -> Rank {
-  (u64.max_value() - @total.high, u64.max_value() - @total.low, padded(@serial))
+  (halves(u64.max_value() - @total.high), halves(u64.max_value() - @total.low), padded(@serial))
 }
 
 pub proof fn padding_keeps_order(a: Serial, b: Serial) {
