@@ -7,46 +7,86 @@ import sorted { SortedMap }
 import ./drives { Serial }
 import ./listing { Bookmark, Order, Padded, Page, Rank, Row, are_in_order, padded }
 
-// About 3 ms of work, which is the most that a page may have to wait for.
-const max_pending = 8_192
+// A sorted set of ranks. Nearly all of them are in one list, so its memory depends on how many
+// there are, where a SortedMap's can double with the order that they came in. Changes are put off
+// and then made together, since each would move much of the list.
+type Ranks {
+  settled: List<Rank>,
+  pending: SortedMap<Rank, Bool> = SortedMap.new(),  // whether each rank is now present
+}
+  claim is_ascending(@settled) and @pending.is_valid()
 
-data Change { rank: Rank, is_present: Bool }
-
-// A sorted set of ranks. Its changes are put off and then made in sorted runs, since one at a time
-// they miss the cache so often that reports take twice as long.
-type Ranks { settled: SortedMap<Rank, ()> = SortedMap.new(), pending: List<Change> = [] }
-  claim @settled.is_valid()
-
-spec fn is_present_after(changes: [Change], rank: Rank, was_present: Bool) -> Bool {
-  at = changes.find_last_where(change => change.rank == rank) else return was_present
-  changes[at].is_present
+spec fn is_ascending(ranks: [Rank]) -> Bool {
+  every later in 0..ranks.size {
+    every earlier in 0..later { ranks[earlier] < ranks[later] }
+  }
 }
 
-spec fn Ranks.has(self, rank: Rank) -> Bool { is_present_after(@pending, rank, @settled.has(rank)) }
+spec fn Ranks.has(self, rank: Rank) -> Bool { @pending.get(rank) else @settled.has(rank) }
+
+fn Ranks.new(room: Size) -> Ranks {
+  var settled = List<Rank>()
+  settled.reserve_exact(room)
+  Ranks { settled }
+}
+
+// Settling goes through the whole list, so a longer one waits for more changes.
+fn Ranks.max_pending(self) -> Size { max(1_024, @settled.size / 32) }
 
 fn Ranks.set(edit self, rank: Rank, is_present: Bool) {
   claim every other: Rank {
     @has(other) == if other == rank { is_present } else { (old self).has(other) }
   }
 
-  @pending.push(Change { rank, is_present })
-  if @pending.size >= max_pending { @settle() }
+  _ = @pending.put(rank, is_present)
+  if @pending.size >= @max_pending() { @settle() }
 }
 
 fn Ranks.settle(edit self) {
   claim @pending.is_empty()
   claim every rank: Rank { @settled.has(rank) == (old self).has(rank) }
 
-  @pending.sort_by(change => change.rank)  // It's stable, so a rank's latest change stands.
-  for done, change in @pending {
-    invariant every rank: Rank {
-      @settled.has(rank) == is_present_after(@pending[..done], rank, (old @settled).has(rank))
+  // A second list would take as much memory again. So this one is merged into a gap at its own
+  // front, which runs from `kept` to `next`.
+  @settled.reserve_exact(@pending.size)
+  @settled.replace_range(0, 0, @pending.keys())
+  var kept = 0, next = @pending.size
+  for change in @pending.iter() {
+    while next < @settled.size and @settled[next] < change.key {
+      @settled[kept] = @settled[next]
+      kept += 1
+      next += 1
     }
 
-    _ = if change.is_present { @settled.put(change.rank, ()) } else { @settled.remove(change.rank) }
+    if @settled.get(next) == change.key { next += 1 }
+    if change.value {
+      @settled[kept] = change.key
+      kept += 1
+    }
   }
 
+  @settled.remove_range(kept, next)
   @pending.clear()
+}
+
+// The first ranks that come after `last`, or the first of all if that's none.
+fn Ranks.first_after(self, last: Rank?, count: Int) -> List<Rank> {
+  changes = if last is some(it) { @pending.iter().greater_than(it) } else { @pending.iter() }
+  var next = if last is some(it) { @settled.partition_point(rank => rank <= it) } else { 0 }
+  var found = List<Rank>()
+  for change in changes {
+    while found.size < count and next < @settled.size and @settled[next] < change.key {
+      found.push(@settled[next])
+      next += 1
+    }
+
+    if found.size == count { return found }
+    if @settled.get(next) == change.key { next += 1 }
+    if change.value { found.push(change.key) }
+  }
+
+  found.extend(@settled[next..].first_items(count - found.size))
+  found
 }
 
 spec fn Ranks.is_moved_from(self, was: Ranks, earlier: Row?, row: Row, order: Order) -> Bool {
@@ -73,16 +113,15 @@ fn Ranks.move(edit self, earlier: Row?, row: Row, order: Order) {
 }
 
 // It has each row's rank, and no others.
-spec fn Ranks.is_index_of(self, rows: SortedMap<Padded, Row>, order: Order) -> Bool {
+spec fn Ranks.is_index_of(self, rows: Map<Padded, Row>, order: Order) -> Bool {
   every rank: Rank {
     @has(rank) == (rows.get(rank.2) is some(row) and row.bookmark(order).rank() == rank)
   }
 }
 
 // Every drive's row, kept in each order, so that a page takes time only for its own rows.
-pub type Ranking { rows: SortedMap<Padded, Row>, by_order: List<Ranks> }
+pub type Ranking { rows: Map<Padded, Row>, by_order: List<Ranks> }
   where by_order.size == Order.all.size
-  claim @rows.is_valid()
   claim every key: Padded {
     if @rows.get(key) is some(row) { padded(row.serial) == key }
   }
@@ -96,10 +135,13 @@ pub spec fn Ranking.has(self, row: Row) -> Bool { @row_of(row.serial) == some(ro
 
 pub spec fn Ranking.size(self) -> Int { @rows.size }
 
-pub fn Ranking.new() -> Ranking {
+// It's empty, with room for that many drives before it has to grow.
+pub fn Ranking.new(room: Size = 0) -> Ranking {
   claim result.size() == 0 and every serial: Serial { result.row_of(serial) is none }
 
-  Ranking { rows: SortedMap.new(), by_order: Order.all.map(_ => Ranks {}) }
+  var rows = Map<Padded, Row>()
+  rows.reserve(room)
+  Ranking { rows, by_order: Order.all.map(_ => Ranks(room)) }
 }
 
 // Adds a drive's row, in place of any that it had.
@@ -132,8 +174,8 @@ pub fn Ranking.put(edit self, row: Row) {
 proof fn moving_keeps_index(
   was: Ranks,
   now: Ranks,
-  old_rows: SortedMap<Padded, Row>,
-  rows: SortedMap<Padded, Row>,
+  old_rows: Map<Padded, Row>,
+  rows: Map<Padded, Row>,
   earlier: Row?,
   row: Row,
   order: Order,
@@ -180,47 +222,18 @@ pub spec fn Ranking.gives(
 }
 
 // The first drives that come after the bookmark, or the first of all if there's none.
-pub fn Ranking.page(edit self, order: Order, bookmark: Bookmark?, max_rows: Size) -> Page {
+pub fn Ranking.page(self, order: Order, bookmark: Bookmark?, max_rows: Size) -> Page {
   claim result.rows.size <= max_rows
   claim @gives(result, order, bookmark, max_rows)
-  claim identical(@rows, old @rows)
 
-  @by_order[Int(order)].settle()
-  all = @by_order[Int(order)].settled.iter()
-  rest = if bookmark is some(last) { all.greater_than(last.rank()) } else { all }
-
-  spec ahead = rest.entries()
-  spec keys = ahead.map(entry => entry.key)
-  proof rest.is_ascending_when_valid()
-  prove every later in 0..keys.size {
-    every earlier in 0..later { keys[earlier] < keys[later] }
+  ahead = @by_order[Int(order)].first_after(bookmark?.rank(), max_rows + 1)
+  var rows = List<Row>()
+  for rank in ahead.first_items(max_rows) {
+    rows.push(@rows.get(rank.2) else panic("each rank has a row"))
   }
 
-  prove every rank in keys { @by_order[Int(order)].settled.has(rank) }
-
-  prove every rank: Rank {
-    if @by_order[Int(order)].settled.has(rank)
-        and (if bookmark is some(last) { last.rank() < rank }) {
-      keys.has(rank)
-    }
-  }
-
-  var rows = List<Row>(), has_more = false
-  for entry in rest {
-    // The rows so far are those of the first ranks ahead.
-    invariant rows.size <= ahead.size and _rest.entries() == ahead[rows.size..]
-    invariant every at, row in rows { @has(row) and row.bookmark(order).rank() == ahead[at].key }
-
-    if rows.size == max_rows {
-      has_more = true
-      break
-    }
-
-    rows.push(@rows.get(entry.key.2) else panic("each rank has a row"))
-  }
-
-  page = Page { drive_count: u64(@rows.size), has_more, rows }
-  proof first_ranks_give_page(self, keys, page, order, bookmark, max_rows)
+  page = Page { drive_count: u64(@rows.size), has_more: ahead.size > max_rows, rows }
+  proof first_ranks_give_page(self, ahead, page, order, bookmark, max_rows)
   page
 }
 

@@ -78,15 +78,49 @@ test "a page is what sorting each drive's latest row would give" (
 
 test "pages stay right through many more changes than may be put off" {
   var ranked = Ranking(), latest = Map<Serial, Row>()
-  for step in 0..3 * max_pending {
+  for step in 0..25_000 {
     serial = Serial.of("SN-{step * 7 % 1000}") else panic("that's a serial")
     row = Row(serial, Drive(reading(u64(step), 1, u64(step % 13)), morning))
     ranked.put(row)
     latest[serial] = row
-    expect ranked.by_order.all(ranks => ranks.pending.size < max_pending)
+    expect ranked.by_order.all(ranks => ranks.pending.size < ranks.max_pending())
   }
 
   for order in Order.all {
     expect ranked.page(order, none, 1000) == plain_page(latest.values(), order, none, 1000)
+  }
+}
+
+fn rank_of(serial: Pick, is_worn: Bool) -> Rank {
+  Bookmark {
+    serial: serials[serial],
+    total: if is_worn { u128.max_value } else { u128.zero },
+  }.rank()
+}
+
+type Step = add(Pick, Bool) | remove(Pick, Bool) | settle
+
+test "ranks read as a plain set does, whenever their changes are settled" (steps: List<Step>) {
+  var ranks = Ranks(room: 0), plain = Set<Rank>()
+  for step in steps {
+    match step {
+      :add(serial, is_worn) => {
+        ranks.set(rank_of(serial, is_worn), is_present: true)
+        plain.add(rank_of(serial, is_worn))
+      }
+      :remove(serial, is_worn) => {
+        ranks.set(rank_of(serial, is_worn), is_present: false)
+        plain.swap_remove(rank_of(serial, is_worn))
+      }
+      :settle => ranks.settle()
+    }
+
+    all = plain.keys().sorted()
+    for count in [0, 1, 3, 17] {
+      expect ranks.first_after(none, count) == all.first_items(count)
+      for last in [rank_of(0, true), rank_of(4, true), rank_of(2, false), rank_of(7, false)] {
+        expect ranks.first_after(last, count) == all.filter(it => it > last).first_items(count)
+      }
+    }
   }
 }

@@ -101,7 +101,7 @@ pub fn State.epochs(self, serial: Serial) -> List<Counters> uses nothing {
 pub type Roster { ranking: Ranking, position: Int }
 
 pub fn Roster.new(saved: State) -> Roster {
-  var ranked = Ranking()
+  var ranked = Ranking(saved.drives.size())
   for row in saved.drives.all() { ranked.put(Row(row.key().1, row.value())) }
 
   Roster { ranking: ranked, position: saved.drives.watch_position() }
