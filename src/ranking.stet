@@ -7,6 +7,8 @@ import sorted { SortedMap }
 import ./drives { Serial }
 import ./listing { Bookmark, Order, Padded, Page, Rank, Row, are_in_order, padded }
 
+type Change = sorted.Entry<Rank, Bool>
+
 // A sorted set of ranks. Nearly all of them are in one list, so its memory depends on how many
 // there are, where a SortedMap's can double with the order that they came in. Changes are put off
 // and then made together, since each would move much of the list.
@@ -42,17 +44,71 @@ fn Ranks.set(edit self, rank: Rank, is_present: Bool) {
   if @pending.size >= @max_pending() { @settle() }
 }
 
+// These ranks with those changes made, where both are in order.
+spec fn merged(ranks: [Rank], changes: [Change]) -> [Rank] {
+  decreases ranks.size + changes.size
+
+  if changes.is_empty() { return ranks }
+  if not ranks.is_empty() and ranks[0] < changes[0].key {
+    return [ranks[0]] + merged(ranks[1..], changes)
+  }
+
+  others = if not ranks.is_empty() and ranks[0] == changes[0].key { ranks[1..] } else { ranks }
+  rest = merged(others, changes[1..])
+  if changes[0].value { [changes[0].key] + rest } else { rest }
+}
+
+proof fn merging_makes_changes(ranks: [Rank], changes: [Change]) {
+  require is_ascending(ranks)
+  require every later in 0..changes.size {
+    every earlier in 0..later { changes[earlier].key < changes[later].key }
+  }
+
+  decreases ranks.size + changes.size
+
+  claim every rank: Rank {
+    merged(ranks, changes).has(rank)
+      == ((any change in changes { change.key == rank and change.value })
+        or (ranks.has(rank) and every change in changes { change.key != rank }))
+  }
+
+  claim is_ascending(merged(ranks, changes))
+
+  if not changes.is_empty() {
+    if not ranks.is_empty() and ranks[0] < changes[0].key {
+      merging_makes_changes(ranks[1..], changes)
+    } else if not ranks.is_empty() and ranks[0] == changes[0].key {
+      merging_makes_changes(ranks[1..], changes[1..])
+    } else {
+      merging_makes_changes(ranks, changes[1..])
+    }
+  }
+}
+
 fn Ranks.settle(edit self) {
   claim @pending.is_empty()
   claim every rank: Rank { @settled.has(rank) == (old self).has(rank) }
+
+  changes = @pending.iter()
+  spec whole = merged(@settled, changes.entries())
+  proof changes.is_ascending_when_valid()
+  proof merging_makes_changes(@settled, changes.entries())
+  prove every rank: Rank { whole.has(rank) == @has(rank) }
 
   // A second list would take as much memory again. So this one is merged into a gap at its own
   // front, which runs from `kept` to `next`.
   @settled.reserve_exact(@pending.size)
   @settled.replace_range(0, 0, @pending.keys())
   var kept = 0, next = @pending.size
-  for change in @pending.iter() {
+  for change in changes {
+    invariant 0 <= kept and kept + _rest.entries().size <= next <= @settled.size
+    invariant @settled[..kept] + merged(@settled[next..], _rest.entries()) == whole
+
+    spec left = [change] + _rest.entries()
     while next < @settled.size and @settled[next] < change.key {
+      invariant 0 <= kept and kept + left.size <= next <= @settled.size
+      invariant @settled[..kept] + merged(@settled[next..], left) == whole
+
       @settled[kept] = @settled[next]
       kept += 1
       next += 1
@@ -69,13 +125,48 @@ fn Ranks.settle(edit self) {
   @pending.clear()
 }
 
+spec fn comes_after(rank: Rank, last: Rank?) -> Bool {
+  if last is some(it) { it < rank } else { true }
+}
+
+spec fn Ranks.has_first(self, first: [Rank], last: Rank?, count: Int) -> Bool {
+  first.size <= count
+    and is_ascending(first)
+    and (every rank in first { @has(rank) and comes_after(rank, last) })
+    and every rank: Rank {
+      if @has(rank) and comes_after(rank, last) and not first.has(rank) {
+        first.size == count and every earlier in first { earlier < rank }
+      }
+    }
+}
+
 // The first ranks that come after `last`, or the first of all if that's none.
 fn Ranks.first_after(self, last: Rank?, count: Int) -> List<Rank> {
+  proved require count >= 0
+
+  claim @has_first(result, last, count)
+
   changes = if last is some(it) { @pending.iter().greater_than(it) } else { @pending.iter() }
   var next = if last is some(it) { @settled.partition_point(rank => rank <= it) } else { 0 }
+
+  spec whole = merged(@settled[next..], changes.entries())
+  proof changes.is_ascending_when_valid()
+  proof merging_makes_changes(@settled[next..], changes.entries())
+  prove every rank: Rank {
+    @settled[next..].has(rank) == (@settled.has(rank) and comes_after(rank, last))
+  }
+
+  prove every rank: Rank { whole.has(rank) == (@has(rank) and comes_after(rank, last)) }
+  prove @has_first(whole[..min(count, whole.size)], last, count)
+
   var found = List<Rank>()
   for change in changes {
+    invariant found.size <= count and found + merged(@settled[next..], _rest.entries()) == whole
+
+    spec left = [change] + _rest.entries()
     while found.size < count and next < @settled.size and @settled[next] < change.key {
+      invariant found.size <= count and found + merged(@settled[next..], left) == whole
+
       found.push(@settled[next])
       next += 1
     }
@@ -237,7 +328,7 @@ pub fn Ranking.page(self, order: Order, bookmark: Bookmark?, max_rows: Size) -> 
   page
 }
 
-// `ahead` is the ranks that come after the bookmark, in order.
+// `ahead` is the first ranks that come after the bookmark, up to one more than fit.
 proof fn first_ranks_give_page(
   ranked: Ranking,
   ahead: [Rank],
@@ -246,21 +337,7 @@ proof fn first_ranks_give_page(
   bookmark: Bookmark?,
   max_rows: Size,
 ) {
-  require every later in 0..ahead.size {
-    every earlier in 0..later { ahead[earlier] < ahead[later] }
-  }
-
-  require every rank in ahead {
-    ranked.by_order[Int(order)].has(rank) and if bookmark is some(last) { last.rank() < rank }
-  }
-
-  require every rank: Rank {
-    if ranked.by_order[Int(order)].has(rank)
-        and (if bookmark is some(last) { last.rank() < rank }) {
-      ahead.has(rank)
-    }
-  }
-
+  require ranked.by_order[Int(order)].has_first(ahead, bookmark?.rank(), max_rows + 1)
   require page.drive_count == ranked.size() and page.has_more == (ahead.size > max_rows)
   require page.rows.size == min(ahead.size, max_rows)
   require every at, row in page.rows { ranked.has(row) and row.bookmark(order).rank() == ahead[at] }
@@ -277,7 +354,7 @@ proof fn first_ranks_give_page(
   prove ranked.by_order[Int(order)].is_index_of(ranked.rows, order)
   prove are_in_order(page.rows, order)
   prove every row: Row {
-    if ranked.has(row) and row.is_after(bookmark, order) { ahead.has(row.bookmark(order).rank()) }
+    if ranked.has(row) { ranked.by_order[Int(order)].has(row.bookmark(order).rank()) }
   }
 
   prove every row: Row {
