@@ -966,6 +966,21 @@ test "a bad option for list exits with 2, and so does a collector with no addres
   })
 }
 
+test "list's help has its own options, and the collector's has the others" {
+  with_server(() => {
+    of_list = run_command("list --help")
+    of_collector = run_command("--help")
+    expect of_list.exit_code == 0 and of_collector.exit_code == 0
+    for name in ["--from", "--by", "--top", "--at-least"] { expect of_list.stdout.contains(name) }
+
+    for name in ["--listen", "--data", "--max-drives"] {
+      expect of_collector.stdout.contains(name) and not of_list.stdout.contains(name)
+    }
+
+    expect of_collector.stdout.contains("\n  list ")
+  })
+}
+
 // Returns the lines for all 105 drives.
 fn report_many_drives() -> List<Text> {
   report_five_drives()
