@@ -981,6 +981,24 @@ test "list's help has its own options, and the collector's has the others" {
   })
 }
 
+test "list takes each option that its help offers, however that's asked for" {
+  with_server(() => {
+    help = run_command(each("list --help", "list -h", "help list", "--data x list --top 1 --help"))
+    offered = help.stdout.lines().filter(line => line.starts_with("  --"))
+    expect help.exit_code == 0 and not offered.is_empty()
+    for line in offered {
+      words = line.words().list()
+      value = match words[1] {
+        "HOST:PORT" => "127.0.0.1:8090"
+        "NAME" => "bytes"
+        else => "1"
+      }
+
+      expect list("{words[0]} {value}") == listed([])
+    }
+  })
+}
+
 // Returns the lines for all 105 drives.
 fn report_many_drives() -> List<Text> {
   report_five_drives()
