@@ -58,6 +58,14 @@ data ListOptions {
 
 ListOptions is cli.Cli { by as "--by", at_least as "--at-least N" }
 
+// `cli` offers a command the options above it too, but `list` refuses those.
+fn print_help(asked: cli.Error) {
+  for line in asked.help {
+    is_collectors = line.words().first() is some("--listen" | "--data" | "--max-drives")
+    if asked.command.is_empty() or not is_collectors { Console.line(line) }
+  }
+}
+
 type SocketFailed {}
 
 SocketFailed is Shown {
@@ -87,7 +95,11 @@ fn collect(address: net.Address, data: Path, max_drives: Size) {
 // The exit code is 2 for a bad option, 3 if the data is in use, 4 if it's damaged, and 1 for any
 // other failure.
 fn main() {
-  options = cli.read<Options>("wear-collector")
+  options = cli.read<Options>("wear-collector", prints_help: false) catch e {
+    if e.reason is not :help { fail e }
+    return print_help(e)
+  }
+
   if options.command is some(:list(asked)) {
     return list_command.run(asked.from, asked.by, asked.at_least else u128.zero, asked.top)
   }
