@@ -1,10 +1,7 @@
 # Notes
 
 ## Open questions
-- Should a shut-out drive's rejected reports move its time? Today they don't, so it looks quiet even
-  while it's sending, and only its status says why. Its rejected sequence numbers aren't saved, so a
-  new report can't be told from a repeat, which rule 4 says changes nothing. Telling them apart would
-  take one more saved number for the drive, and a write for each of its new reports.
+None.
 
 ## Rules that must always hold
 1. A drive's lifetime totals never go down, whatever order reports arrive in, even across a crash.
@@ -29,6 +26,8 @@
 14. A report never changes another drive's time, and no query changes any.
 15. The time is only shown. No total, epoch or order depends on it, and nor does what becomes of a
     report.
+16. A shut-out drive's rejected reports don't move its time, and its status says why it looks quiet.
+    A rejected report costs no write, apart from the one that shuts a drive out, which saves that.
 
 ## Other rules
 - A sequence number must survive a rebuild, and a datagram has no count of rebuilds. The number has

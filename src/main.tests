@@ -2,8 +2,8 @@
 import tasks
 import u128 { U128 }
 import server/scenarios {
-  Checkpoint, CommandResult, checkpoint, kill, move_clock, power_loss, run_command, send_sigterm,
-  set_disk_fault, start, stored_rows, udp_connect_to, wait, write_bytes,
+  Checkpoint, CommandResult, checkpoint, kill, move_clock, power_loss, read_file_bytes, run_command,
+  send_sigterm, set_disk_fault, start, stored_rows, udp_connect_to, wait, write_bytes,
 }
 import ./drives { Counters, Lifetime, Reading }
 import ./listing { Order, Page, Row }
@@ -850,6 +850,21 @@ test "a shut-out drive keeps the time of its last accepted report" {
 
     report_wear("FULL", [(2, 101, 0, 0, 0), (2, 101, 0, 0, 0), (2, 102, 9000, 0, 0)], morning + 1h)
     expect ask_page(0).rows[0].is_shut_out and times() == [0]
+  })
+}
+
+test "a shut-out drive's later report changes neither its line nor the data folder" {
+  with_server(() => {
+    for n in 1..=101 { report_wear("Z", [(u32(200 - n), u64(n), 1000, 0, 0)]) }
+    shut_out = listed(["Z 100 100000 0 0 100 shut_out 2027-01-07T07:00:00Z"])
+    expect list("") == shut_out
+
+    wait(1h)
+    journals = ["data/state.0", "data/state.1"]
+    before = journals.map(path => read_file_bytes(path) else panic("the store has both"))
+    report_wear("Z", [(200, 102, 2000, 0, 0)], morning + 1h)
+    expect list("") == shut_out
+    for at, path in journals { expect read_file_bytes(path) == before[at] }
   })
 }
 
