@@ -53,6 +53,28 @@ The times sort as text, with `-` before any date. This finds the drives that hav
 
 It sends each query up to five times, a second apart. If it can't get the whole fleet, it prints nothing, says why on standard error and exits with 1. A bad option exits with 2.
 
+## Backing up and restoring
+**A copy of the data folder that didn't finish can open with drives or wear missing.** A journal (`state.0` or `state.1`) that's cut short looks like one that a crash interrupted, so the collector starts with what's there, and at most logs a few incomplete bytes. It only refuses such a journal, with exit code 4, if the folder has the `state.end` that a clean stop writes. A crash by itself needs no repair.
+
+So don't copy the folder of a collector that's running or was killed, and use an archive, which can't be cut short unnoticed. To back up `data`:
+
+1. Stop the collector with SIGTERM, and wait for it to exit with 0. If it had crashed or been killed, start it and then stop it that way.
+2. Run this. It replaces `backup.tar.gz` only once the new one is whole.
+   ```sh
+   (umask 077 && tar -czf backup.part -C data . && sync backup.part && mv backup.part backup.tar.gz)
+   ```
+3. Start the collector again, and keep the archive on another machine. It holds the table's secret, so keep it private.
+
+To restore it, as the user that runs the collector:
+
+1. Run this. The folder `restored` only appears if all of the archive was unpacked. If it fails, remove `restoring` before you try again.
+   ```sh
+   mkdir -m 700 restoring && tar -xzf backup.tar.gz -C restoring && sync restoring/* restoring && mv -T restoring restored
+   ```
+2. Start the collector with `--data restored`, and with `DATA_THERE=1` in its environment, so that it refuses a missing folder and doesn't start an empty table.
+
+The table is then as it was at the backup, times included. Each drive's next report brings its open epoch up to date, unless the drive has been rebuilt since, and then its wear between the backup and that rebuild is lost.
+
 ## How a rebuild is told
 A report is *newer* if its sequence number is above all of its drive's accepted ones. A newer report shows a rebuild exactly when its power-on count fell, or its bytes written is less than half of the open epoch's, whatever its count. Exactly half isn't less. Erase cycles and reallocated blocks play no part.
 
@@ -181,6 +203,7 @@ Before each write, the store also checks that no total has fallen, no closed epo
 ## What's only tested
 - That the parts add up to a working server. It's compared with a plain model, and the built program is run with a full table.
 - That a total or a time which a reply has shown survives crashes, power failures and disk faults.
+- That the commands above back up and restore a table, and refuse an archive that's cut short.
 - That data from before times were kept still opens, and its drives have no time until they report.
 - That listings show the saved table as it is at that moment, through restarts and disk faults, and don't depend on the secret.
 - That `list` asks for every page, tries again, ignores other replies, and prints nothing unless it has the whole fleet.
