@@ -28,6 +28,9 @@ None.
     report.
 16. A shut-out drive's rejected reports don't move its time, and its status says why it looks quiet.
     A rejected report costs no write, apart from the one that shuts a drive out, which saves that.
+17. A collector with memory to spare before a restart still has it afterward, and goes on saving new
+    wear. The same table takes no more than it did before, give or take 5%.
+18. A listing is the same after a restart as before it, in every order.
 
 ## Other rules
 - A sequence number must survive a rebuild, and a datagram has no count of rebuilds. The number has

@@ -4,7 +4,7 @@ A UDP server that merges the wear counters that storage drives report, and answe
     stet build
     tmp/main --listen 127.0.0.1:9125 --data data
 
-The table is saved in the `--data` folder. It holds 100,000 drives unless you set `--max-drives`, each with up to 100 epochs. Allow 900 MB of memory and 3 GB of disk for that many, since any sender can fill it. It then uses up to about 600 MB, and the store stops adding data once three quarters of its memory is in use.
+The table is saved in the `--data` folder. It holds 100,000 drives unless you set `--max-drives`, each with up to 100 epochs. Allow 900 MB of memory and 3 GB of disk for that many, since any sender can fill it.
 
 Rejected datagrams and new epochs are logged on standard error. An epoch's line may be lost in a crash, so the saved table is the record. Reports aren't signed, so read "What a forged report can do" before you deploy it. Nor are queries, so **anyone who can reach the collector can learn every serial,** and each drive's wear and when it last reported.
 
@@ -52,6 +52,20 @@ The times sort as text, with `-` before any date. This finds the drives that hav
 `list` reads the whole fleet by serial and then sorts it, so a drive whose wear is rising fast can't slip past. 100,000 drives take about half a second on the same machine. Each page of 15 waits for a round trip and for earlier reports to be saved, so a distant collector is slower, and thousands of reports a second can make it take over 10 seconds.
 
 It sends each query up to five times, a second apart. If it can't get the whole fleet, it prints nothing, says why on standard error and exits with 1. A bad option exits with 2.
+
+## Memory
+Set the limit with the environment variable `STET_MEMORY`. Without it, the limit is the container's, or else the whole machine's memory.
+
+    STET_MEMORY=900M tmp/main --listen 127.0.0.1:9125 --data data
+
+| 100,000 drives with | Take about | Set at least |
+|-|-|-|
+| One epoch each | 40 to 60 MB | `128M` |
+| 100 epochs each, which is the largest table | 360 MB, and 600 MB if they report while the journal is being rewritten | `900M` |
+
+Raise it in proportion if you raise `--max-drives`. After a restart, the same table takes no more memory than before, give or take 5%.
+
+Once three quarters of the limit is in use, a batch of reports that adds any data is dropped, and the log says `couldn't save reports` and **`memory is full`.** Queries go on and nothing that was saved is lost, but the fleet looks quiet. Stop the collector, and start it on the same folder with a higher limit, such as twice as much, raising the container's too if need be. Each drive's next report then brings it up to date. The table never shrinks, so waiting or restarting with the same limit is no cure.
 
 ## Backing up and restoring
 **A copy of the data folder that didn't finish can open with drives or wear missing.** A journal (`state.0` or `state.1`) that's cut short looks like one that a crash interrupted, so the collector starts with what's there, and at most logs a few incomplete bytes. It only refuses such a journal, with exit code 4, if the folder has the `state.end` that a clean stop writes. A crash by itself needs no repair.
@@ -195,7 +209,7 @@ src/guarantees.stet has the rules that span several reports, and src/walks.stet 
 - Each datagram that's received goes to the parser whole. It's queued, once and with its sender, only if the parser accepts it. The task that receives it can't send anything or reach the table.
 - Each batch that's taken from that queue is handled once. Its reports are handed to the store in order. Then, until the time for its replies runs out, each query gets one reply, sent to its sender and built from its serial's epochs in the saved table, or for a list query from the page that it asked for. The collector sends no other datagram.
 
-**Where the proofs stop.** They take the libraries' word for the store's rows, sorting, the queue, the socket, the clock, random bytes and SipHash. They're about the table as a value, and not about the disk. They say nothing of how long a report or a query takes, or of what that might give away about the secret.
+**Where the proofs stop.** They take the libraries' word for the store's rows, maps, sorting, the queue, the socket, the clock, random bytes and SipHash. They're about the table as a value, and not about the disk. They say nothing of how long a report or a query takes, or of what that might give away about the secret.
 
 ## What's checked at run time
 Before each write, the store also checks that no total has fallen, no closed epoch has changed and the secret is the same. It saves nothing if one has.
@@ -203,6 +217,7 @@ Before each write, the store also checks that no total has fallen, no closed epo
 ## What's only tested
 - That the parts add up to a working server. It's compared with a plain model, and the built program is run with a full table.
 - That a total or a time which a reply has shown survives crashes, power failures and disk faults.
+- That a restart takes no more memory, at once or as wear is added, and that new wear is saved after one.
 - That the commands above back up and restore a table, and refuse an archive that's cut short.
 - That data from before times were kept still opens, and its drives have no time until they report.
 - That listings show the saved table as it is at that moment, through restarts and disk faults, and don't depend on the secret.
