@@ -4,7 +4,7 @@ A UDP server that merges the wear counters that storage drives report, and answe
     stet build
     tmp/main --listen 127.0.0.1:9125 --data data
 
-The table is saved in the `--data` folder. It holds 100,000 drives unless you set `--max-drives`, each with up to 100 epochs. Allow 900 MB of memory and 3 GB of disk for that many, since any sender can fill it.
+The table is saved in the `--data` folder. It holds 100,000 drives unless you set `--max-drives`, each with up to 100 epochs. Allow 900 MB of memory and 8 GB of disk for that many, since any sender can fill it. The largest table's folder peaks at 2 to 3 GB under a stream of reports, and has reached 4.1 GB in an upgrade straight after a crash.
 
 Rejected datagrams and new epochs are logged on standard error. An epoch's line may be lost in a crash, so the saved table is the record. Reports aren't signed, so read "What a forged report can do" before you deploy it. Nor are queries, so **anyone who can reach the collector can learn every serial,** and each drive's wear and when it last reported.
 
