@@ -48,8 +48,9 @@ None.
   that can't be saved, as on a full disk, are logged and dropped, and queries go on.
 - Datagrams are handled in batches of up to 4,096, whose replies get 250 ms in all. If the socket
   can't send them in that time, the rest are dropped and that's logged, so reports don't wait longer.
-- Up to 100,000 datagrams wait for the disk, and a shutdown handles those first. Beyond that, the
-  system drops them.
+- Up to 100,000 datagrams that have been read wait for the disk, and a shutdown handles those first.
+- Whenever the socket's buffer is full, the system drops datagrams, and nothing is logged. A burst or
+  a busy collector can fill it long before 100,000 are waiting.
 - If the socket fails, the collector handles the datagrams that it has received, and then exits.
 - Each new epoch is logged just after it's saved, with no rate limit. Its line is lost if the process
   dies in between, if a write that was reported as failed reached the disk after all, or if nothing

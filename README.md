@@ -67,6 +67,23 @@ Raise it in proportion if you raise `--max-drives`. After a restart, the same ta
 
 Once three quarters of the limit is in use, a batch of reports that adds any data is dropped, and the log says `couldn't save reports` and **`memory is full`.** Queries go on and nothing that was saved is lost, but the fleet looks quiet. Stop the collector, and start it on the same folder with a higher limit, such as twice as much, raising the container's too if need be. Each drive's next report then brings it up to date. The table never shrinks, so waiting or restarting with the same limit is no cure.
 
+## When reports are lost
+**Reports can be lost with no log line, however few are waiting for the disk.** If they arrive faster than the collector reads its socket, even briefly, the socket's small buffer fills and the system drops the rest. That happens in a burst, and sooner while the collector is rewriting its journal or answering a flood of queries. It also happens once 100,000 datagrams that have been read are waiting for the disk. Nor is anything logged for a report that the network loses, or that's sent while the collector is stopped or starting.
+
+So **spread your drives' reports out.** Give each a random offset within its interval, so that they don't all send on the hour or when the power comes back, and keep the fleet under about 10,000 reports a second. A drive's next report makes up for a lost one, unless the drive is rebuilt in between.
+
+These were measured on one machine with four cores, over loopback to a named port, with the reports evenly spaced:
+
+| Reports a second | Lost from 100,000 new drives, on an empty table | Lost on the largest table |
+|-|-|-|
+| 10,000 | None | None |
+| 20,000 | None | None, but up to 3% in an earlier trial |
+| 30,000 to 50,000 | None | Usually none, but up to 5% of a round of the fleet |
+| 100,000 | None | 11 to 43% |
+| Back to back, about 600,000 | Half, and a quarter of a burst of just 20,000 | 47 to 88% |
+
+A slower machine loses them sooner. So does a smaller buffer: the collector asks for 1 MiB unless its port is 0, and Linux gives no more than `net.core.rmem_max`. There, the `drops` column of /proc/net/udp counts what the socket has lost.
+
 ## Backing up and restoring
 **A copy of the data folder that didn't finish can open with drives or wear missing.** A journal (`state.0` or `state.1`) that's cut short looks like one that a crash interrupted, so the collector starts with what's there, and at most logs a few incomplete bytes. It only refuses such a journal, with exit code 4, if the folder has the `state.end` that a clean stop writes. A crash by itself needs no repair.
 
@@ -225,7 +242,7 @@ Before each write, the store also checks that no total has fallen, no closed epo
 - That `list` follows its options and prints the lines above, with their times in UTC, within 10 seconds for a full table.
 - That no wear is counted twice in a simulated fleet whose reports are lost, repeated and delayed.
 - That serials crafted against one secret are spread out under another, and that only their owner can read the files that hold the secret.
-- That 100,000 datagrams can wait for the disk, and that a shutdown saves them.
+- That 100,000 datagrams that have been read can wait for the disk, and that a shutdown saves them.
 - That a batch's replies get enough time, and that slow ones only briefly hold up a report or a shutdown.
 - That the collector carries on after a harmless error on its socket, and exits with 1 when the socket fails.
 - What the log says, and its rate limits.
