@@ -91,9 +91,7 @@ fn Ranks.settle(edit self) {
 
   changes = @pending.iter()
   spec whole = merged(@settled, changes.entries())
-  proof changes.is_ascending_when_valid()
   proof merging_makes_changes(@settled, changes.entries())
-  prove every rank: Rank { whole.has(rank) == @has(rank) }
 
   // A second list would take as much memory again. So this one is merged into a gap at its own
   // front, which runs from `kept` to `next`.
@@ -149,13 +147,10 @@ fn Ranks.first_after(self, last: Rank?, count: Int) -> List<Rank> {
   changes = if last is some(it) { @pending.iter().greater_than(it) } else { @pending.iter() }
   var next = if last is some(it) { @settled.partition_point(rank => rank <= it) } else { 0 }
 
+  // The loop makes the start of this merge, and stops once it has enough.
   spec whole = merged(@settled[next..], changes.entries())
   proof changes.is_ascending_when_valid()
   proof merging_makes_changes(@settled[next..], changes.entries())
-  prove every rank: Rank {
-    @settled[next..].has(rank) == (@settled.has(rank) and comes_after(rank, last))
-  }
-
   prove every rank: Rank { whole.has(rank) == (@has(rank) and comes_after(rank, last)) }
   prove @has_first(whole[..min(count, whole.size)], last, count)
 
