@@ -107,7 +107,7 @@ fn serve_during(send: concurrent fn(net.Socket)) -> Bool? {
 }
 
 fn send_wear(client: net.Socket, wear: u64) {
-  expect Udp.write(client, report_bytes("a", reading(wear, 1, wear))) is :sent
+  expect Udp.write(client, report_bytes("a", reading(1, wear, wear))) is :sent
 }
 
 test "the collector goes on after an error that leaves its socket working" {
@@ -333,9 +333,9 @@ fn numbered_serials(count: Size) -> List<Serial> {
 test "a roster catches up with the saved table, however many edits it has missed" {
   serials = numbered_serials(each(1, max_batch_size, 3 * state.remembered_edits))
   with saved_state.Store = database.open_in("data") {
-    save_reports(["SN-00000", "idle"], reading(1, 7, 10))
+    save_reports(["SN-00000", "idle"], reading(7, 1, 10))
     var roster = Roster(database.state())
-    save_reports(serials, reading(2, 1, 20))
+    save_reports(serials, reading(1, 2, 20))
 
     page = roster.page(database.state(), :bytes, none, 100_000)
     expect page.rows.map(row => row.serial) == serials + ["idle"]

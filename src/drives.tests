@@ -1,22 +1,22 @@
 import ./samples { counters, morning, reading, total }
 
 test "a newer reading raises the totals" {
-  var drive = Drive(reading(1, 5, 10), morning)
-  expect drive.merge(reading(2, 5, 20), morning) is :updated
+  var drive = Drive(reading(5, 1, 10), morning)
+  expect drive.merge(reading(5, 2, 20), morning) is :updated
   expect drive.open_epoch == counters(20)
 }
 
 test "a duplicate or a late reading changes nothing, whatever it says" {
-  before = Drive(reading(7, 5, 10), morning)
+  before = Drive(reading(5, 7, 10), morning)
   var drive = copy before
   sequence: u64 = each(0, 3, 4, 6, 7)
   outcome: Outcome = if sequence <= 3 { :refused(:sequence_far_behind) } else { :stale }
-  expect drive.merge(reading(sequence, each(1, 5, 9), each(1, 10, 99)), morning + 1h) == outcome
+  expect drive.merge(reading(each(1, 5, 9), sequence, each(1, 10, 99)), morning + 1h) == outcome
   expect drive == before
 }
 
 test "counters that were lost in a power cut don't lower the totals" {
-  var drive = Drive(reading(1, 5, 10), morning)
+  var drive = Drive(reading(5, 1, 10), morning)
   after_cut = Counters { bytes_written: 9_000, erase_cycles: 101, reallocated_blocks: 9 }
   expect drive.merge(Reading { sequence: 2, power_ons: 6, counters: after_cut }, morning)
     is :updated
@@ -29,46 +29,46 @@ test "counters that were lost in a power cut don't lower the totals" {
 }
 
 test "slips are measured against the open epoch, and not against each other or a closed epoch" {
-  var drive = Drive(reading(1, 5, 100), morning)
-  expect drive.merge(reading(2, 5, 60), morning) is :updated
-  expect drive.merge(reading(3, each(5, 6), 40), morning) == :opened_epoch(2)
-  expect drive.merge(reading(4, 6, 20), morning) is :updated
+  var drive = Drive(reading(5, 1, 100), morning)
+  expect drive.merge(reading(5, 2, 60), morning) is :updated
+  expect drive.merge(reading(each(5, 6), 3, 40), morning) == :opened_epoch(2)
+  expect drive.merge(reading(6, 4, 20), morning) is :updated
   expect drive.epochs() == [counters(100), counters(40)]
 }
 
 test "an idle drive stays in its epoch" {
-  var drive = Drive(reading(1, 5, 10), morning)
-  expect drive.merge(reading(2, each(5, 6), 10), morning) is :updated
+  var drive = Drive(reading(5, 1, 10), morning)
+  expect drive.merge(reading(each(5, 6), 2, 10), morning) is :updated
   expect drive.epochs() == [counters(10)]
 }
 
 test "an accepted reading sets the time, with no new wear, after a rebuild or by an earlier clock" {
-  var drive = Drive(reading(1, 5, 10), morning)
+  var drive = Drive(reading(5, 1, 10), morning)
   expect drive.last_report == morning
 
   arrived = morning + each(1h, 0s, -1s, -24h)
-  _ = drive.merge(each(reading(2, 5, 10), reading(2, 5, 20), reading(2, 1, 0)), arrived)
+  _ = drive.merge(each(reading(5, 2, 10), reading(5, 2, 20), reading(1, 2, 0)), arrived)
   expect drive.last_report == arrived
 }
 
 test "a lower power-on count opens an epoch, and the lifetime adds them up" {
-  var drive = Drive(reading(1, 5, 10), morning)
+  var drive = Drive(reading(5, 1, 10), morning)
   wear: u64 = each(0, 3, 10, 50)
-  expect drive.merge(reading(2, each(0, 1, 4), wear), morning) == :opened_epoch(2)
+  expect drive.merge(reading(each(0, 1, 4), 2, wear), morning) == :opened_epoch(2)
   expect drive.epochs() == [counters(10), counters(wear)]
   expect lifetime(drive.epochs()) == total(10 + wear)
 }
 
 test "a drive that is rebuilt during its first power-on opens an epoch" {
   var drive = Drive(reading(1, 1, 10), morning)
-  expect drive.merge(reading(2, 1, 3), morning) == :opened_epoch(2)
+  expect drive.merge(reading(1, 2, 3), morning) == :opened_epoch(2)
   expect drive.epochs() == [counters(10), counters(3)]
 }
 
 test "a late reading from a closed epoch changes neither epoch" {
-  var drive = Drive(reading(1, 5, 10), morning)
-  expect drive.merge(reading(3, 1, 2), morning) == :opened_epoch(2)
-  expect drive.merge(reading(2, 5, 11), morning) is :stale
+  var drive = Drive(reading(5, 1, 10), morning)
+  expect drive.merge(reading(1, 3, 2), morning) == :opened_epoch(2)
+  expect drive.merge(reading(5, 2, 11), morning) is :stale
   expect drive.epochs() == [counters(10), counters(2)]
 }
 
@@ -83,7 +83,7 @@ test "the largest counters add up exactly in the most epochs, and one more rebui
 
   expect lifetime(drive.epochs()).bytes_written == i128(most) * 100
   before = copy drive
-  expect drive.merge(reading(101, 1, 0), morning + 1h) is :refused(:too_many_epochs)
+  expect drive.merge(reading(1, 101, 0), morning + 1h) is :refused(:too_many_epochs)
   expect drive == Drive { ..before, is_past_last_epoch: true }
 
   // The rebuilt drive's readings stay out, even once they look like the last epoch's.
@@ -91,7 +91,7 @@ test "the largest counters add up exactly in the most epochs, and one more rebui
   expect drive.merge(caught_up, morning + 2h) is :refused(:too_many_epochs)
 
   // Its highest accepted sequence number is still 100.
-  expect drive.merge(reading(50, 1, 0), morning) is :stale
-  expect drive.merge(reading(49, 1, 0), morning) is :refused(:sequence_far_behind)
+  expect drive.merge(reading(1, 50, 0), morning) is :stale
+  expect drive.merge(reading(1, 49, 0), morning) is :refused(:sequence_far_behind)
   expect drive == Drive { ..before, is_past_last_epoch: true }
 }

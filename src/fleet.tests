@@ -40,7 +40,7 @@ pub fn play(steps: [Step]) -> Run {
       :rebuild => drive = TrueDrive { past_wear: drive.past_wear + [drive.wear] }
     }
 
-    sent = reading(u64(at), drive.power_ons, drive.wear)
+    sent = reading(drive.power_ons, u64(at), drive.wear)
     delays: List<u8> = match step.fate {
       :lost => []
       :once(delay) => [delay]

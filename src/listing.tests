@@ -1,8 +1,8 @@
 import ./samples { morning, reading, total }
 
 test "a row has a drive's epochs, its highest accepted sequence number and its lifetime" {
-  var drive = Drive(reading(1, 5, 10), morning)
-  for later in [reading(7, 1, 3), reading(6, 1, 4)] { _ = drive.merge(later, morning) }
+  var drive = Drive(reading(5, 1, 10), morning)
+  for later in [reading(1, 7, 3), reading(1, 6, 4)] { _ = drive.merge(later, morning) }
 
   expect Row("a", drive) == Row {
     serial: "a",
@@ -26,7 +26,7 @@ test "a row's time is rounded down, and a clock that's out of range gives none" 
     (253_402_300_800_000, none),
   ]
   for (ms, shown) in cases {
-    expect Row("a", Drive(reading(1, 5, 10), Moment.from_ms(ms))).last_report == shown
+    expect Row("a", Drive(reading(5, 1, 10), Moment.from_ms(ms))).last_report == shown
   }
 }
 

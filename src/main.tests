@@ -36,7 +36,7 @@ fn ask(serial: Str) -> Answer {
 
 test "a query gets a drive's totals, for each epoch and for its lifetime" {
   with_server(() => {
-    for sent in [reading(1, 7, 10), reading(3, 8, 30), reading(2, 7, 20), reading(4, 1, 5)] {
+    for sent in [reading(7, 1, 10), reading(8, 3, 30), reading(7, 2, 20), reading(1, 4, 5)] {
       report("a", sent)
       report("a", sent)
     }
@@ -57,9 +57,9 @@ test "a drive that has never reported has no epochs, and asking doesn't add it" 
 
 test "a malformed datagram changes nothing and gets no reply" {
   with_server(() => {
-    report("a", reading(1, 7, 10))
+    report("a", reading(7, 1, 10))
     before = stored_rows()
-    newer = report_bytes("a", reading(2, 7, 20))
+    newer = report_bytes("a", reading(7, 2, 20))
     malformed: List<List<u8>> = [
       [0],
       newer[..61],
@@ -83,14 +83,14 @@ test "a malformed datagram changes nothing and gets no reply" {
 
 test "totals outlast a power failure, and old reports are still known to be old" {
   with_server(() => {
-    report("a", reading(1, 7, 10))
-    report("a", reading(2, 1, 5))
+    report("a", reading(7, 1, 10))
+    report("a", reading(1, 2, 5))
     before = ask("a")
 
     power_loss()
     start([])
-    report("a", reading(1, 7, 10))
-    report("a", reading(2, 1, 5))
+    report("a", reading(7, 1, 10))
+    report("a", reading(1, 2, 5))
     expect ask("a") == before and before.lifetime == total(15)
   })
 }
@@ -98,11 +98,11 @@ test "totals outlast a power failure, and old reports are still known to be old"
 test "a full table turns new drives away, and goes on following those that it has" {
   scenarios.run(main, settings: ["--listen", "127.0.0.1:8090", "--max-drives", "2"], () => {
     since = checkpoint()
-    for serial in ["a", "b", "c"] { report(serial, reading(1, 7, 10)) }
+    for serial in ["a", "b", "c"] { report(serial, reading(7, 1, 10)) }
     expect since.was_logged(`rejected a report reason="too_many_drives" serial="c"`)
 
-    report("a", reading(2, 7, 20))
-    report("b", reading(2, 1, 5))
+    report("a", reading(7, 2, 20))
+    report("b", reading(1, 2, 5))
     expect ask("a").epochs == [counters(20)]
     expect ask("b").epochs == [counters(10), counters(5)]
     expect ask("c").epoch_count == 0
@@ -113,7 +113,7 @@ test "each drive that reports gets one saved row" {
   with_server(() => {
     report("a", reading(1, 1, 10))
     report("b", reading(1, 1, 10))
-    report("a", reading(2, 1, 20))
+    report("a", reading(1, 2, 20))
     expect stored_rows("drives").size == 2
   })
 }
@@ -162,7 +162,7 @@ test "a socket that fails ends the collector with an error, so that it can be re
 
 test "a second collector can't open the same table, and a bad option is refused" {
   with_server(() => {
-    report("a", reading(1, 7, 10))
+    report("a", reading(7, 1, 10))
     expect run_command("--listen 127.0.0.1:8091").exit_code == 3
     expect run_command("--listen 127.0.0.1:8091 --data other --max-drives -1").exit_code == 2
     expect ask("a").lifetime == total(10)
@@ -172,7 +172,7 @@ test "a second collector can't open the same table, and a bad option is refused"
 test "reports that queue up behind a slow disk are merged in order, before a later query" {
   with_server(() => {
     set_disk_fault(:slow(2s))
-    for sent in [reading(1, 7, 10), reading(2, 7, 20), reading(3, 7, 30), reading(4, 1, 5)] {
+    for sent in [reading(7, 1, 10), reading(7, 2, 20), reading(7, 3, 30), reading(1, 4, 5)] {
       report("a", sent)
     }
 
@@ -183,7 +183,7 @@ test "reports that queue up behind a slow disk are merged in order, before a lat
 test "a shutdown saves the reports that were waiting for the disk" {
   with_server(() => {
     set_disk_fault(:slow(1s))
-    for serial in ["a", "b", "c"] { report(serial, reading(1, 7, 10)) }
+    for serial in ["a", "b", "c"] { report(serial, reading(7, 1, 10)) }
     send_sigterm()
 
     set_disk_fault(:ok)
@@ -194,15 +194,15 @@ test "a shutdown saves the reports that were waiting for the disk" {
 
 test "while the disk is full, queries are answered from what was saved" {
   with_server(() => {
-    report("a", reading(1, 7, 10))
+    report("a", reading(7, 1, 10))
     set_disk_fault(:full)
     since = checkpoint()
-    report("a", reading(2, 7, 20))
+    report("a", reading(7, 2, 20))
     expect ask("a").lifetime == total(10)
     expect since.was_logged("couldn't save reports")
 
     set_disk_fault(:ok)
-    report("a", reading(2, 7, 20))
+    report("a", reading(7, 2, 20))
     expect ask("a").lifetime == total(20)
   })
 }
@@ -212,8 +212,8 @@ test "drives that report and ask at the same time each get their own totals" {
     simulate(only: [], () => {
       _ = tasks.map_index(4, i => {
         serial = "SN-{i}"
-        report(serial, reading(1, 7, u64(10 * i)))
-        report(serial, reading(2, 1, u64(i)))
+        report(serial, reading(7, 1, u64(10 * i)))
+        report(serial, reading(1, 2, u64(i)))
         answer = read_reply(serial, send(serial, query_bytes(serial, id: u32(i)), 10s))
         expect answer.id == u32(i) and answer.epochs == [counters(u64(10 * i)), counters(u64(i))]
       })
@@ -225,7 +225,7 @@ test "a new epoch is logged once, and ordinary reports aren't logged" {
   with_server(() => {
     report("b", reading(1, 1, 1))  // The store logs a line of its own at its first write.
     since = checkpoint()
-    for sent in [reading(1, 7, 10), reading(2, 7, 20), reading(3, 1, 5)] {
+    for sent in [reading(7, 1, 10), reading(7, 2, 20), reading(1, 3, 5)] {
       report("a", sent)
       report("a", sent)
     }
@@ -336,7 +336,7 @@ test "a slip doesn't shut out a drive that's in its last epoch, though a rebuild
 test "a rebuild past the last epoch is logged, and the totals stay" {
   with_server(() => {
     since = checkpoint()
-    for number in 1..=101 { report("a", reading(u64(number), u32(200 - number), 1)) }
+    for number in 1..=101 { report("a", reading(u32(200 - number), u64(number), 1)) }
 
     expect since.was_logged(`rejected a report reason="too_many_epochs" serial="a"`)
     expect ask("a").lifetime == total(100)
@@ -345,13 +345,13 @@ test "a rebuild past the last epoch is logged, and the totals stay" {
 
 test "a drive that has run out of epochs is still rejected once its power-on count catches up" {
   with_server(() => {
-    for number in 1..=101 { report("a", reading(u64(number), u32(200 - number), 1)) }
+    for number in 1..=101 { report("a", reading(u32(200 - number), u64(number), 1)) }
     expect ask("a").lifetime == total(100)
 
     power_loss()
     start([])
     since = checkpoint()
-    report("a", reading(102, 500, 50))
+    report("a", reading(500, 102, 50))
     expect ask("a").lifetime == total(100)
     expect since.was_logged(`rejected a report reason="too_many_epochs" serial="a"`)
   })
@@ -387,10 +387,10 @@ fn count_logged(since: Checkpoint, text: Str) -> Int {
 
 test "a flood of rejected reports is only counted, and leaves room for other warnings" {
   scenarios.run(main, settings: ["--listen", "127.0.0.1:8090", "--max-drives", "1"], () => {
-    for number in 1..=100 { report("worn", reading(u64(number), u32(200 - number), 1)) }
+    for number in 1..=100 { report("worn", reading(u32(200 - number), u64(number), 1)) }
 
     (serial, reason) = each(("new", "too_many_drives"), ("worn", "too_many_epochs"))
-    rejected = report_bytes(serial, reading(101, 1, 1))
+    rejected = report_bytes(serial, reading(1, 101, 1))
     since = checkpoint()
     flood(List.filled(150, rejected))
     expect count_logged(since, "rejected a report reason=\"{reason}\"") == lines_for_flood
@@ -406,10 +406,10 @@ test "a flood of rejected reports is only counted, and leaves room for other war
 
 test "a flood of reports that can't be saved is only counted" {
   with_server(() => {
-    report("a", reading(1, 7, 10))
+    report("a", reading(7, 1, 10))
     set_disk_fault(:full)
     since = checkpoint()
-    flood(List.filled(150, report_bytes("a", reading(2, 7, 20))))
+    flood(List.filled(150, report_bytes("a", reading(7, 2, 20))))
     expect count_logged(since, "couldn't save reports") == lines_for_flood
   })
 }
@@ -489,7 +489,7 @@ test "a flood of reports that are far behind can't crowd out a failed save" {
     report_each("BEHIND", [(40, 900, 5000)])
     set_disk_fault(:full)
     since = checkpoint()
-    send_after_far_behind_flood(report_bytes("a", reading(1, 7, 10)))
+    send_after_far_behind_flood(report_bytes("a", reading(7, 1, 10)))
     expect count_logged(since, far_behind) == 100
     expect count_logged(since, "couldn't save reports") == 1
 
@@ -505,7 +505,7 @@ test "every new epoch is logged, even in a flood" {
   with_server(() => {
     since = checkpoint()
     for serial in ["a", "b"] {
-      flood(List.filled_by(100, i => report_bytes(serial, reading(u64(i), u32(200 - i), 1))))
+      flood(List.filled_by(100, i => report_bytes(serial, reading(u32(200 - i), u64(i), 1))))
     }
 
     expect count_logged(since, "opened an epoch") == 2 * 99
@@ -523,17 +523,17 @@ test "each line of a batch names its own report and sender" {
   scenarios.run(main, settings: ["--listen", "127.0.0.1:8090", "--max-drives", "2"], () => {
     from = ["a", "b", "c"].map(client => from_field_of(client))
     expect Set.of(from).size == 3
-    report("a", reading(1, 7, 10))
+    report("a", reading(7, 1, 10))
 
     // All that follows b's first report waits for the disk, and is handled as one batch.
     set_disk_fault(:slow(2s))
     since = checkpoint()
-    report("b", reading(1, 7, 10))
+    report("b", reading(7, 1, 10))
     _ = send("stranger", query_bytes("a"))
-    _ = send("stranger", report_bytes("a", reading(2, 7, 20)))
-    report("b", reading(2, 1, 5))
-    report("c", reading(1, 7, 10))
-    report("a", reading(3, 1, 5))
+    _ = send("stranger", report_bytes("a", reading(7, 2, 20)))
+    report("b", reading(1, 2, 5))
+    report("c", reading(7, 1, 10))
+    report("a", reading(1, 3, 5))
     _ = ask("a")
 
     expect since.log_lines().filter(line => line.contains("from=")) == [
@@ -553,11 +553,11 @@ fn try_ask(serial: Str) -> Answer? {
 // This runs many times, with a crash, a power loss or a disk fault at each write in turn.
 test "whatever fails during a rebuild, a total that was seen stays, and resending counts once" {
   with_server(() => {
-    report("a", reading(1, 7, 10))
+    report("a", reading(7, 1, 10))
     expect ask("a").lifetime == total(10)
 
     seen = simulate(() => {
-      report("a", reading(2, 1, 5))
+      report("a", reading(1, 2, 5))
       try_ask("a")
     })
 
@@ -567,7 +567,7 @@ test "whatever fails during a rebuild, a total that was seen stays, and resendin
     expect was_saved or (was_dropped and seen?.lifetime != total(15))
     expect ask_page(1).rows.map(row => row.lifetime) == [after.lifetime]
 
-    for sent in [reading(2, 1, 5), reading(1, 7, 10)] { report("a", sent) }
+    for sent in [reading(1, 2, 5), reading(7, 1, 10)] { report("a", sent) }
     expect ask("a").epochs == [counters(10), counters(5)]
 
     power_loss()
@@ -781,23 +781,23 @@ test "a malformed list query gets no reply and is logged, and only a list query 
 test "a page waits for earlier reports, and shows only those that were saved" {
   with_server(() => {
     set_disk_fault(:slow(2s))
-    report("a", reading(1, 7, 10))
-    report("b", reading(1, 7, 20))
+    report("a", reading(7, 1, 10))
+    report("b", reading(7, 1, 20))
     saved = ask_page(1)
     expect outline(saved) == "b a"
 
     set_disk_fault(:full)
-    report("a", reading(2, 7, 30))
-    report("c", reading(1, 7, 40))
+    report("a", reading(7, 2, 30))
+    report("c", reading(7, 1, 40))
     expect ask_page(1) == saved
   })
 }
 
 test "a row agrees with a query after a write whose outcome is unknown" {
   with_server(() => {
-    report("a", reading(1, 7, 10))
+    report("a", reading(7, 1, 10))
     set_disk_fault(each(:error, :slow(1h)))
-    report("a", reading(2, 7, 20))
+    report("a", reading(7, 2, 20))
     wait(2m)
     set_disk_fault(:ok)
     wait(2h)
@@ -1195,7 +1195,7 @@ test "several lists at once each print the whole fleet, while drives report" {
     simulate(only: [], () => {
       _ = tasks.map_index(4, i => {
         if i == 0 {
-          flood(List.filled_by(5, n => report_bytes("N09{n}", reading(2, 1, 99))))
+          flood(List.filled_by(5, n => report_bytes("N09{n}", reading(1, 2, 99))))
         } else {
           printed = list("").stdout.lines().map(line => copy line.cut('\t').0)
           expect printed[1..].sorted() == serials

@@ -80,7 +80,7 @@ test "pages stay right through many more changes than may be put off" {
   var ranked = Ranking(), latest = Map<Serial, Row>()
   for step in 0..25_000 {
     serial = Serial.of("SN-{step * 7 % 1000}") else panic("that's a serial")
-    row = Row(serial, Drive(reading(u64(step), 1, u64(step % 13)), morning))
+    row = Row(serial, Drive(reading(1, u64(step), u64(step % 13)), morning))
     ranked.put(row)
     latest[serial] = row
     expect ranked.by_order.all(ranks => ranks.pending.size < ranks.max_pending())

@@ -17,7 +17,8 @@ pub fn total(wear: i128) -> Lifetime {
   Lifetime { bytes_written: wear * 1000, erase_cycles: wear * 10, reallocated_blocks: wear }
 }
 
-pub fn reading(sequence: u64, power_ons: u32, wear: u64) -> Reading {
+// The power-on count comes before the sequence number, as it does in a datagram.
+pub fn reading(power_ons: u32, sequence: u64, wear: u64) -> Reading {
   Reading { sequence, power_ons, counters: counters(wear) }
 }
 

@@ -60,7 +60,7 @@ fn drive_from(readings: [drives.Reading]) -> Drive {
 // Whether the rules allow this edit to a drive whose epochs have a wear of 10 and of 5.
 fn is_allowed(make_edit: fn(edit State, Place)) -> Bool {
   var before = State {}, tx = saved_state.fake_tx("", Moment.epoch())
-  for sent in [reading(1, 7, 10), reading(2, 1, 5)] {
+  for sent in [reading(7, 1, 10), reading(1, 2, 5)] {
     _ = before.merge(Report { serial: "a", reading: sent }, morning, max_drives: 1)
   }
 
@@ -89,7 +89,7 @@ test "the store refuses to lower any one total, or to drop a drive" {
 test "the store refuses to raise or to reopen a closed epoch" {
   expect not may_become(counters(11), counters(5))
   expect not is_allowed(
-    (state, place) => state.drives.put(place, Drive(reading(3, 1, 99), morning))
+    (state, place) => state.drives.put(place, Drive(reading(1, 3, 99), morning))
   )
 }
 
@@ -161,7 +161,7 @@ test "replaying every report leaves the table exactly as it was" (steps: Steps) 
 
 test "a first report counts once, whether there's room for its drive or not" {
   max_drives: Size = each(0, 1, 2)
-  report = Received { report: Report { serial: "a", reading: reading(1, 7, 10) }, at: morning }
+  report = Received { report: Report { serial: "a", reading: reading(7, 1, 10) }, at: morning }
   var state = State {}
   outcomes = state.merge_all([report, report], max_drives)
   if max_drives == 0 {
@@ -176,7 +176,7 @@ test "each drive in a batch gets the time of its own last accepted report" {
   var state = State {}
   sent: List<(Serial, u64)> = [("a", 1), ("b", 5), ("a", 2), ("b", 5), ("b", 4), ("c", 1)]
   reports = List.filled_by(sent.size, i => Received {
-    report: Report { serial: sent[i].0, reading: reading(sent[i].1, 7, 10) },
+    report: Report { serial: sent[i].0, reading: reading(7, sent[i].1, 10) },
     at: morning + 1s * i,
   })
 

@@ -3,7 +3,7 @@ import ./samples {
   total, with_byte,
 }
 
-fn sample_report() -> List<u8> { report_bytes("SN-1", reading(1, 2, 3)) }
+fn sample_report() -> List<u8> { report_bytes("SN-1", reading(2, 1, 3)) }
 
 test "a report is read as it was written" (sent: Reading) {
   serial: Serial = each("a", "SN-1", "!2345678901234567890")
@@ -23,7 +23,7 @@ test "a datagram of another protocol, version or kind is malformed" {
 
 test "a serial is visible ASCII, with only zeros after it" {
   serial = each("", "a b", "a\n", "é", "a\0b", "\0a")
-  expect parse(report_bytes(serial, reading(1, 2, 3))) fails :bad_serial
+  expect parse(report_bytes(serial, reading(2, 1, 3))) fails :bad_serial
   expect parse(with_byte(sample_report(), 7, each(0x7f, 0xff))) fails :bad_serial
 }
 
