@@ -10,8 +10,8 @@ import ./listing { Order, Page, Row }
 import ./model { Model, bookmark_of, plain_page }
 import ./old_data
 import ./samples {
-  Answer, counters, list_query_bytes, morning, only_bytes, query_bytes, read_page, read_reply,
-  reading, report_bytes, total, with_byte,
+  Answer, counters, exact, list_query_bytes, morning, query_bytes, read_page, read_reply, reading,
+  report_bytes, total, with_byte,
 }
 
 with scenarios
@@ -26,7 +26,13 @@ fn send(client: Str, bytes: [u8], limit: Duration = 100ms) -> List<u8> {
   write_bytes(client, bytes, limit).bytes()
 }
 
-fn report(serial: Str, sent: Reading) { expect send(serial, report_bytes(serial, sent)).is_empty() }
+// Sends a drive's readings in order. With `at`, the clock is set to that time before each one.
+fn report(serial: Str, readings: [Reading], at: Moment? = none) {
+  for sent in readings {
+    if at is some(time) { set_clock(time) }
+    expect send(serial, report_bytes(serial, sent)).is_empty()
+  }
+}
 
 fn set_clock(to: Moment) { move_clock(to - Moment.from_ms(checkpoint().at)) }
 
@@ -37,11 +43,10 @@ fn ask(serial: Str) -> Answer {
 test "a query gets a drive's totals, for each epoch and for its lifetime" {
   with_server(() => {
     for sent in [reading(7, 1, 10), reading(8, 3, 30), reading(7, 2, 20), reading(1, 4, 5)] {
-      report("a", sent)
-      report("a", sent)
+      report("a", [sent, sent])
     }
 
-    report("b", reading(9, 9, 9))
+    report("b", [reading(9, 9, 9)])
     epochs: List<Counters> = [counters(30), counters(5)]
     expect ask("a") == Answer { id: 0, skip: 0, epoch_count: 2, lifetime: total(35), epochs }
     expect ask("b").epochs == [counters(9)]
@@ -57,7 +62,7 @@ test "a drive that has never reported has no epochs, and asking doesn't add it" 
 
 test "a malformed datagram changes nothing and gets no reply" {
   with_server(() => {
-    report("a", reading(7, 1, 10))
+    report("a", [reading(7, 1, 10)])
     before = stored_rows()
     newer = report_bytes("a", reading(7, 2, 20))
     malformed: List<List<u8>> = [
@@ -83,14 +88,14 @@ test "a malformed datagram changes nothing and gets no reply" {
 
 test "totals outlast a power failure, and old reports are still known to be old" {
   with_server(() => {
-    report("a", reading(7, 1, 10))
-    report("a", reading(1, 2, 5))
+    report("a", [reading(7, 1, 10)])
+    report("a", [reading(1, 2, 5)])
     before = ask("a")
 
     power_loss()
     start([])
-    report("a", reading(7, 1, 10))
-    report("a", reading(1, 2, 5))
+    report("a", [reading(7, 1, 10)])
+    report("a", [reading(1, 2, 5)])
     expect ask("a") == before and before.lifetime == total(15)
   })
 }
@@ -98,11 +103,11 @@ test "totals outlast a power failure, and old reports are still known to be old"
 test "a full table turns new drives away, and goes on following those that it has" {
   scenarios.run(main, settings: ["--listen", "127.0.0.1:8090", "--max-drives", "2"], () => {
     since = checkpoint()
-    for serial in ["a", "b", "c"] { report(serial, reading(7, 1, 10)) }
+    for serial in ["a", "b", "c"] { report(serial, [reading(7, 1, 10)]) }
     expect since.was_logged(`rejected a report reason="too_many_drives" serial="c"`)
 
-    report("a", reading(7, 2, 20))
-    report("b", reading(1, 2, 5))
+    report("a", [reading(7, 2, 20)])
+    report("b", [reading(1, 2, 5)])
     expect ask("a").epochs == [counters(20)]
     expect ask("b").epochs == [counters(10), counters(5)]
     expect ask("c").epoch_count == 0
@@ -111,9 +116,9 @@ test "a full table turns new drives away, and goes on following those that it ha
 
 test "each drive that reports gets one saved row" {
   with_server(() => {
-    report("a", reading(1, 1, 10))
-    report("b", reading(1, 1, 10))
-    report("a", reading(1, 2, 20))
+    report("a", [reading(1, 1, 10)])
+    report("b", [reading(1, 1, 10)])
+    report("a", [reading(1, 2, 20)])
     expect stored_rows("drives").size == 2
   })
 }
@@ -162,7 +167,7 @@ test "a socket that fails ends the collector with an error, so that it can be re
 
 test "a second collector can't open the same table, and a bad option is refused" {
   with_server(() => {
-    report("a", reading(7, 1, 10))
+    report("a", [reading(7, 1, 10)])
     expect run_command("--listen 127.0.0.1:8091").exit_code == 3
     expect run_command("--listen 127.0.0.1:8091 --data other --max-drives -1").exit_code == 2
     expect ask("a").lifetime == total(10)
@@ -172,9 +177,7 @@ test "a second collector can't open the same table, and a bad option is refused"
 test "reports that queue up behind a slow disk are merged in order, before a later query" {
   with_server(() => {
     set_disk_fault(:slow(2s))
-    for sent in [reading(7, 1, 10), reading(7, 2, 20), reading(7, 3, 30), reading(1, 4, 5)] {
-      report("a", sent)
-    }
+    report("a", [reading(7, 1, 10), reading(7, 2, 20), reading(7, 3, 30), reading(1, 4, 5)])
 
     expect ask("a").epochs == [counters(30), counters(5)]
   })
@@ -183,7 +186,7 @@ test "reports that queue up behind a slow disk are merged in order, before a lat
 test "a shutdown saves the reports that were waiting for the disk" {
   with_server(() => {
     set_disk_fault(:slow(1s))
-    for serial in ["a", "b", "c"] { report(serial, reading(7, 1, 10)) }
+    for serial in ["a", "b", "c"] { report(serial, [reading(7, 1, 10)]) }
     send_sigterm()
 
     set_disk_fault(:ok)
@@ -194,15 +197,15 @@ test "a shutdown saves the reports that were waiting for the disk" {
 
 test "while the disk is full, queries are answered from what was saved" {
   with_server(() => {
-    report("a", reading(7, 1, 10))
+    report("a", [reading(7, 1, 10)])
     set_disk_fault(:full)
     since = checkpoint()
-    report("a", reading(7, 2, 20))
+    report("a", [reading(7, 2, 20)])
     expect ask("a").lifetime == total(10)
     expect since.was_logged("couldn't save reports")
 
     set_disk_fault(:ok)
-    report("a", reading(7, 2, 20))
+    report("a", [reading(7, 2, 20)])
     expect ask("a").lifetime == total(20)
   })
 }
@@ -212,8 +215,8 @@ test "drives that report and ask at the same time each get their own totals" {
     simulate(only: [], () => {
       _ = tasks.map_index(4, i => {
         serial = "SN-{i}"
-        report(serial, reading(7, 1, u64(10 * i)))
-        report(serial, reading(1, 2, u64(i)))
+        report(serial, [reading(7, 1, u64(10 * i))])
+        report(serial, [reading(1, 2, u64(i))])
         answer = read_reply(serial, send(serial, query_bytes(serial, id: u32(i)), 10s))
         expect answer.id == u32(i) and answer.epochs == [counters(u64(10 * i)), counters(u64(i))]
       })
@@ -223,23 +226,15 @@ test "drives that report and ask at the same time each get their own totals" {
 
 test "a new epoch is logged once, and ordinary reports aren't logged" {
   with_server(() => {
-    report("b", reading(1, 1, 1))  // The store logs a line of its own at its first write.
+    report("b", [reading(1, 1, 1)])  // The store logs a line of its own at its first write.
     since = checkpoint()
     for sent in [reading(7, 1, 10), reading(7, 2, 20), reading(1, 3, 5)] {
-      report("a", sent)
-      report("a", sent)
+      report("a", [sent, sent])
     }
 
     expect since.log_lines().size == 1
     expect since.was_logged(`opened an epoch serial="a" epoch=2 from="127.0.0.1:`)
   })
-}
-
-// Each report is a power-on count, a sequence number and the bytes written.
-fn report_each(serial: Str, reports: [(u32, u64, u64)]) {
-  for (power_ons, sequence, bytes) in reports {
-    report(serial, Reading { sequence, power_ons, counters: only_bytes(bytes) })
-  }
 }
 
 fn bytes_by_epoch(serial: Str) -> List<u64> { ask(serial).epochs.map(it => it.bytes_written) }
@@ -253,13 +248,13 @@ fn drive_lines(since: Checkpoint) -> List<Text> {
 test "a small slip in a drive's counters opens no epoch" {
   with_server(() => {
     worn = Counters { bytes_written: 5000, erase_cycles: 12, reallocated_blocks: 3 }
-    report("SLIP", Reading { sequence: 1, power_ons: 40, counters: worn })
+    report("SLIP", [Reading { sequence: 1, power_ons: 40, counters: worn }])
     since = checkpoint()
-    report_each("SLIP", [(40, 2, 4999)])
+    report("SLIP", [exact(40, 2, 4999)])
     expect ask("SLIP").epochs == [worn]
 
     more_worn = Counters { bytes_written: 5100, erase_cycles: 13, reallocated_blocks: 3 }
-    report("SLIP", Reading { sequence: 3, power_ons: 40, counters: more_worn })
+    report("SLIP", [Reading { sequence: 3, power_ons: 40, counters: more_worn }])
     expect ask("SLIP").epochs == [more_worn]
     expect since.log_lines().is_empty()
   })
@@ -268,9 +263,9 @@ test "a small slip in a drive's counters opens no epoch" {
 test "a rebuild is found whether its first report comes in order, late or never" {
   with_server(() => {
     since = checkpoint()
-    report_each("IN-ORDER", [(1, 1, 5000), (1, 2, 10), (2, 3, 30)])
-    report_each("SWAPPED", [(1, 1, 5000), (2, 3, 30), (1, 2, 10)])
-    report_each("LOST", [(1, 1, 5000), (2, 3, 30)])
+    report("IN-ORDER", [exact(1, 1, 5000), exact(1, 2, 10), exact(2, 3, 30)])
+    report("SWAPPED", [exact(1, 1, 5000), exact(2, 3, 30), exact(1, 2, 10)])
+    report("LOST", [exact(1, 1, 5000), exact(2, 3, 30)])
 
     serials = ["IN-ORDER", "SWAPPED", "LOST"]
     for serial in serials {
@@ -284,22 +279,22 @@ test "a rebuild is found whether its first report comes in order, late or never"
 
 test "a power-on count that fell shows a rebuild, even with more bytes written" {
   with_server(() => {
-    report_each("COUNT", [(40, 1, 5000), (39, 2, 6000)])
+    report("COUNT", [exact(40, 1, 5000), exact(39, 2, 6000)])
     expect bytes_by_epoch("COUNT") == [5000, 6000] and ask("COUNT").lifetime.bytes_written == 11_000
   })
 }
 
 test "bytes written show a rebuild once they're below half of the open epoch's" {
   with_server(() => {
-    report_each("ODD", [(7, 1, 5001), (7, 2, 2501)])
+    report("ODD", [exact(7, 1, 5001), exact(7, 2, 2501)])
     expect bytes_by_epoch("ODD") == [5001]
-    report_each("ODD", [(7, 3, 2500)])
+    report("ODD", [exact(7, 3, 2500)])
     expect bytes_by_epoch("ODD") == [5001, 2500]
 
-    report_each("EVEN", [(7, 1, 5000), (8, 2, 2500)])
+    report("EVEN", [exact(7, 1, 5000), exact(8, 2, 2500)])
     expect bytes_by_epoch("EVEN") == [5000]
 
-    report_each("IDLE", [(1, 1, 0), (1, 2, 0)])
+    report("IDLE", [exact(1, 1, 0), exact(1, 2, 0)])
     expect bytes_by_epoch("IDLE") == [0]
   })
 }
@@ -308,10 +303,10 @@ test "half of the most bytes that a report can give is worked out exactly" {
   with_server(() => {
     most = u64.max_value()
     half: u64 = 1 << 63
-    report_each("HUGE", [(1, 1, most), (1, 2, half)])
+    report("HUGE", [exact(1, 1, most), exact(1, 2, half)])
     expect bytes_by_epoch("HUGE") == [most]
 
-    report_each("HUGE", [(1, 3, half - 1)])
+    report("HUGE", [exact(1, 3, half - 1)])
     expect bytes_by_epoch("HUGE") == [most, half - 1]
     expect ask("HUGE").lifetime.bytes_written == (i128(1) << 64) + (i128(1) << 63) - 2
   })
@@ -319,14 +314,14 @@ test "half of the most bytes that a report can give is worked out exactly" {
 
 test "a slip doesn't shut out a drive that's in its last epoch, though a rebuild does" {
   with_server(() => {
-    for n in 1..=100 { report_each("FULL", [(u32(101 - n), u64(n), 5000)]) }
+    for n in 1..=100 { report("FULL", [exact(u32(101 - n), u64(n), 5000)]) }
     expect ask("FULL").epoch_count == 100 and ask("FULL").lifetime.bytes_written == 500_000
 
     since = checkpoint()
-    report_each("FULL", [(1, 101, 4999), (1, 102, 5100)])
+    report("FULL", [exact(1, 101, 4999), exact(1, 102, 5100)])
     expect ask("FULL").lifetime.bytes_written == 500_100 and drive_lines(since).is_empty()
 
-    report_each("FULL", [(2, 103, 100), (2, 104, 9000)])
+    report("FULL", [exact(2, 103, 100), exact(2, 104, 9000)])
     rejected = `warn: rejected a report reason="too_many_epochs" serial="FULL"`
     expect ask("FULL").lifetime.bytes_written == 500_100
     expect drive_lines(since) == [rejected, rejected]
@@ -336,7 +331,7 @@ test "a slip doesn't shut out a drive that's in its last epoch, though a rebuild
 test "a rebuild past the last epoch is logged, and the totals stay" {
   with_server(() => {
     since = checkpoint()
-    for number in 1..=101 { report("a", reading(u32(200 - number), u64(number), 1)) }
+    for number in 1..=101 { report("a", [reading(u32(200 - number), u64(number), 1)]) }
 
     expect since.was_logged(`rejected a report reason="too_many_epochs" serial="a"`)
     expect ask("a").lifetime == total(100)
@@ -345,13 +340,13 @@ test "a rebuild past the last epoch is logged, and the totals stay" {
 
 test "a drive that has run out of epochs is still rejected once its power-on count catches up" {
   with_server(() => {
-    for number in 1..=101 { report("a", reading(u32(200 - number), u64(number), 1)) }
+    for number in 1..=101 { report("a", [reading(u32(200 - number), u64(number), 1)]) }
     expect ask("a").lifetime == total(100)
 
     power_loss()
     start([])
     since = checkpoint()
-    report("a", reading(500, 102, 50))
+    report("a", [reading(500, 102, 50)])
     expect ask("a").lifetime == total(100)
     expect since.was_logged(`rejected a report reason="too_many_epochs" serial="a"`)
   })
@@ -387,7 +382,7 @@ fn count_logged(since: Checkpoint, text: Str) -> Int {
 
 test "a flood of rejected reports is only counted, and leaves room for other warnings" {
   scenarios.run(main, settings: ["--listen", "127.0.0.1:8090", "--max-drives", "1"], () => {
-    for number in 1..=100 { report("worn", reading(u32(200 - number), u64(number), 1)) }
+    for number in 1..=100 { report("worn", [reading(u32(200 - number), u64(number), 1)]) }
 
     (serial, reason) = each(("new", "too_many_drives"), ("worn", "too_many_epochs"))
     rejected = report_bytes(serial, reading(1, 101, 1))
@@ -406,7 +401,7 @@ test "a flood of rejected reports is only counted, and leaves room for other war
 
 test "a flood of reports that can't be saved is only counted" {
   with_server(() => {
-    report("a", reading(7, 1, 10))
+    report("a", [reading(7, 1, 10)])
     set_disk_fault(:full)
     since = checkpoint()
     flood(List.filled(150, report_bytes("a", reading(7, 2, 20))))
@@ -418,34 +413,34 @@ const far_behind = `warn: rejected a report reason="sequence_far_behind" serial=
 
 test "a report whose sequence number is less than half of the highest is logged, and ignored" {
   with_server(() => {
-    report_each("BEHIND", [(40, 900, 5000)])
+    report("BEHIND", [exact(40, 900, 5000)])
     before = stored_rows()
     since = checkpoint()
-    report_each("BEHIND", [(1, 1, 300), (1, 449, 300)])
+    report("BEHIND", [exact(1, 1, 300), exact(1, 449, 300)])
     expect drive_lines(since) == [far_behind, far_behind]
     expect since.was_logged(far_behind + " " + from_field_of("BEHIND"))
 
-    report_each("BEHIND", [(1, 450, 300), (1, 900, 300)])
+    report("BEHIND", [exact(1, 450, 300), exact(1, 900, 300)])
     expect drive_lines(since).size == 2
     expect bytes_by_epoch("BEHIND") == [5000] and stored_rows() == before
 
     send_sigterm()
     start([])
-    report_each("BEHIND", [(1, 449, 300)])
+    report("BEHIND", [exact(1, 449, 300)])
     expect drive_lines(since) == [far_behind, far_behind, far_behind]
 
-    report_each("BEHIND", [(1, 901, 300)])
+    report("BEHIND", [exact(1, 901, 300)])
     expect bytes_by_epoch("BEHIND") == [5000, 300] and ask("BEHIND").lifetime.bytes_written == 5300
   })
 }
 
 test "a drive that a forged report has silenced is logged, with no need to write to the disk" {
   with_server(() => {
-    report_each("BEHIND", [(40, 900, 5000), (40, u64.max_value(), 5000)])
+    report("BEHIND", [exact(40, 900, 5000), exact(40, u64.max_value(), 5000)])
     set_disk_fault(:full, optional: true)
     since = checkpoint()
     half: u64 = 1 << 63
-    report_each("BEHIND", [(40, 901, 5100), (40, half - 1, 5200), (40, half, 5300)])
+    report("BEHIND", [exact(40, 901, 5100), exact(40, half - 1, 5200), exact(40, half, 5300)])
     expect drive_lines(since) == [far_behind, far_behind] and since.log_lines().size == 2
     expect bytes_by_epoch("BEHIND") == [5000]
   })
@@ -453,7 +448,7 @@ test "a drive that a forged report has silenced is logged, with no need to write
 
 // The datagram comes too soon after the flood for any allowance to have earned another line.
 fn send_after_far_behind_flood(datagram: List<u8>) {
-  behind = report_bytes("BEHIND", Reading { sequence: 1, power_ons: 1, counters: only_bytes(300) })
+  behind = report_bytes("BEHIND", exact(1, 1, 300))
   began = Clock.monotonic()
 
   // Each send takes a while, and a scene can't keep 1,000 sockets open.
@@ -468,25 +463,25 @@ fn send_after_far_behind_flood(datagram: List<u8>) {
 
 test "a flood of reports that are far behind is only counted, and leaves room for a rejection" {
   with_server(() => {
-    report_each("BEHIND", [(40, 900, 5000)])
-    for n in 1..=100 { report_each("FULL", [(u32(101 - n), u64(n), 5000)]) }
-    report_each("FULL", [(2, 103, 100)])
+    report("BEHIND", [exact(40, 900, 5000)])
+    for n in 1..=100 { report("FULL", [exact(u32(101 - n), u64(n), 5000)]) }
+    report("FULL", [exact(2, 103, 100)])
 
     since = checkpoint()
-    rejected = Reading { sequence: 105, power_ons: 2, counters: only_bytes(9000) }
+    rejected = exact(2, 105, 9000)
     send_after_far_behind_flood(report_bytes("FULL", rejected))
     expect count_logged(since, far_behind) == 100
     expect count_logged(since, `reason="too_many_epochs" serial="FULL"`) == 1
 
     wait(1s)
-    report_each("BEHIND", [(1, 1, 300)])
+    report("BEHIND", [exact(1, 1, 300)])
     expect since.was_logged("left_out=900")
   })
 }
 
 test "a flood of reports that are far behind can't crowd out a failed save" {
   with_server(() => {
-    report_each("BEHIND", [(40, 900, 5000)])
+    report("BEHIND", [exact(40, 900, 5000)])
     set_disk_fault(:full)
     since = checkpoint()
     send_after_far_behind_flood(report_bytes("a", reading(7, 1, 10)))
@@ -495,7 +490,7 @@ test "a flood of reports that are far behind can't crowd out a failed save" {
 
     // They need no write, so they aren't counted as failed saves while the disk stays full.
     wait(1s)
-    report_each("BEHIND", [(1, 1, 300)])
+    report("BEHIND", [exact(1, 1, 300)])
     expect count_logged(since, far_behind) == 101
     expect count_logged(since, "couldn't save reports") == 1
   })
@@ -523,17 +518,17 @@ test "each line of a batch names its own report and sender" {
   scenarios.run(main, settings: ["--listen", "127.0.0.1:8090", "--max-drives", "2"], () => {
     from = ["a", "b", "c"].map(client => from_field_of(client))
     expect Set.of(from).size == 3
-    report("a", reading(7, 1, 10))
+    report("a", [reading(7, 1, 10)])
 
     // All that follows b's first report waits for the disk, and is handled as one batch.
     set_disk_fault(:slow(2s))
     since = checkpoint()
-    report("b", reading(7, 1, 10))
+    report("b", [reading(7, 1, 10)])
     _ = send("stranger", query_bytes("a"))
     _ = send("stranger", report_bytes("a", reading(7, 2, 20)))
-    report("b", reading(1, 2, 5))
-    report("c", reading(7, 1, 10))
-    report("a", reading(1, 3, 5))
+    report("b", [reading(1, 2, 5)])
+    report("c", [reading(7, 1, 10)])
+    report("a", [reading(1, 3, 5)])
     _ = ask("a")
 
     expect since.log_lines().filter(line => line.contains("from=")) == [
@@ -553,11 +548,11 @@ fn try_ask(serial: Str) -> Answer? {
 // This runs many times, with a crash, a power loss or a disk fault at each write in turn.
 test "whatever fails during a rebuild, a total that was seen stays, and resending counts once" {
   with_server(() => {
-    report("a", reading(7, 1, 10))
+    report("a", [reading(7, 1, 10)])
     expect ask("a").lifetime == total(10)
 
     seen = simulate(() => {
-      report("a", reading(1, 2, 5))
+      report("a", [reading(1, 2, 5)])
       try_ask("a")
     })
 
@@ -567,7 +562,7 @@ test "whatever fails during a rebuild, a total that was seen stays, and resendin
     expect was_saved or (was_dropped and seen?.lifetime != total(15))
     expect ask_page(1).rows.map(row => row.lifetime) == [after.lifetime]
 
-    for sent in [reading(1, 2, 5), reading(7, 1, 10)] { report("a", sent) }
+    report("a", [reading(1, 2, 5), reading(7, 1, 10)])
     expect ask("a").epochs == [counters(10), counters(5)]
 
     power_loss()
@@ -618,8 +613,7 @@ test "replies and the log agree with a plain model, through batches and power fa
         }
 
         now += 1s * it.clock_step
-        set_clock(now)
-        report(it.name.name, sent)
+        report(it.name.name, [sent], at: now)
         if model.report(it.name.name, sent, now.seconds()) is some(line) { lines.push(line) }
       }
 
@@ -660,22 +654,11 @@ fn outline(page: Page) -> Text {
   page.rows.map(row => row.serial).join(" ") + if page.has_more { " ..." } else { "" }
 }
 
-// A power-on count, a sequence number, bytes written, erase cycles and reallocated blocks.
-type Wear = (u32, u64, u64, u64, u64)
-
-fn report_wear(serial: Str, reports: [Wear], at: Moment = morning) {
-  for (power_ons, sequence, bytes_written, erase_cycles, reallocated_blocks) in reports {
-    worn = Counters { bytes_written, erase_cycles, reallocated_blocks }
-    set_clock(at)
-    report(serial, Reading { sequence, power_ons, counters: worn })
-  }
-}
-
 fn report_four_drives() {
-  report_wear("B", [(40, 1, 5000, 12, 3), (1, 2, 300, 1, 0)])
-  report_wear("a", [(1, 7, 5300, 2, 9)])
-  report_wear("A", [(1, 4, 100, 50, 0)])
-  report_wear("AA", [(3, 9, 5200, 13, 0)])
+  report("B", [exact(40, 1, 5000, 12, 3), exact(1, 2, 300, 1, 0)], at: morning)
+  report("a", [exact(1, 7, 5300, 2, 9)], at: morning)
+  report("A", [exact(1, 4, 100, 50, 0)], at: morning)
+  report("AA", [exact(3, 9, 5200, 13, 0)], at: morning)
 }
 
 test "with no drives, a page is empty in every order" {
@@ -747,8 +730,8 @@ test "a walk lists no drive twice when totals rise, and misses only one that pas
     report_four_drives()
     first = ask_page(1, size: 143)
     expect outline(first) == "B ..."
-    report_wear("B", [(1, 3, 400, 1, 0)])
-    report_wear("A", [(1, 5, 9000, 50, 0)])
+    report("B", [exact(1, 3, 400, 1, 0)], at: morning)
+    report("A", [exact(1, 5, 9000, 50, 0)], at: morning)
     expect rest_of_walk(first) == ["a", "AA"]
 
     again = ask_page(1, size: 143)
@@ -781,23 +764,23 @@ test "a malformed list query gets no reply and is logged, and only a list query 
 test "a page waits for earlier reports, and shows only those that were saved" {
   with_server(() => {
     set_disk_fault(:slow(2s))
-    report("a", reading(7, 1, 10))
-    report("b", reading(7, 1, 20))
+    report("a", [reading(7, 1, 10)])
+    report("b", [reading(7, 1, 20)])
     saved = ask_page(1)
     expect outline(saved) == "b a"
 
     set_disk_fault(:full)
-    report("a", reading(7, 2, 30))
-    report("c", reading(7, 1, 40))
+    report("a", [reading(7, 2, 30)])
+    report("c", [reading(7, 1, 40)])
     expect ask_page(1) == saved
   })
 }
 
 test "a row agrees with a query after a write whose outcome is unknown" {
   with_server(() => {
-    report("a", reading(7, 1, 10))
+    report("a", [reading(7, 1, 10)])
     set_disk_fault(each(:error, :slow(1h)))
-    report("a", reading(7, 2, 20))
+    report("a", [reading(7, 2, 20)])
     wait(2m)
     set_disk_fault(:ok)
     wait(2h)
@@ -813,7 +796,7 @@ fn times() -> List<Int> {
 test "a report's time is when it arrived, however long it waits for the disk" {
   with_server(() => {
     set_disk_fault(:slow(3s))
-    for at, serial in ["a", "b", "c"] { report_wear(serial, [(1, 1, 7, 0, 0)], morning + 10s * at) }
+    for i, serial in ["a", "b", "c"] { report(serial, [exact(1, 1, 7)], at: morning + 10s * i) }
 
     set_clock(morning + 1h)
     wait(20s)
@@ -823,46 +806,51 @@ test "a report's time is when it arrived, however long it waits for the disk" {
 
 test "a drive's next time follows a clock that's set back, by a little or a lot" {
   with_server(() => {
-    for serial in ["a", "b"] { report_wear(serial, [(1, 1, 7, 0, 0)]) }
+    for serial in ["a", "b"] { report(serial, [exact(1, 1, 7)], at: morning) }
 
     back = each(1, 30, 86_400)
-    report_wear("a", [(1, 2, 8, 0, 0)], morning - 1s * back)
+    report("a", [exact(1, 2, 8)], at: morning - 1s * back)
     expect times() == [-back, 0] and bytes_by_epoch("a") == [8]
   })
 }
 
 test "a report that's repeated, late, far behind or not saved leaves its drive's time alone" {
   with_server(() => {
-    report_wear("a", [(1, 10, 7, 0, 0)])
+    report("a", [exact(1, 10, 7)], at: morning)
     before = stored_rows()
-    report_wear("a", [(1, 10, 7, 0, 0), (1, 9, 7, 0, 0), (1, 1, 7, 0, 0)], morning + 1h)
+    report("a", [exact(1, 10, 7), exact(1, 9, 7), exact(1, 1, 7)], at: morning + 1h)
     expect times() == [0] and stored_rows() == before
 
     set_disk_fault(:full)
-    report_wear("a", [(1, 11, 7, 0, 0)], morning + 2h)
+    report("a", [exact(1, 11, 7)], at: morning + 2h)
     expect times() == [0]
   })
 }
 
 test "a shut-out drive keeps the time of its last accepted report" {
   with_server(() => {
-    for n in 1..=100 { report_wear("FULL", [(u32(101 - n), u64(n), 5000, 0, 0)]) }
+    for n in 1..=100 {
+      report("FULL", [exact(u32(101 - n), u64(n), 5000)], at: morning)
+    }
 
-    report_wear("FULL", [(2, 101, 0, 0, 0), (2, 101, 0, 0, 0), (2, 102, 9000, 0, 0)], morning + 1h)
+    report("FULL", [exact(2, 101, 0), exact(2, 101, 0), exact(2, 102, 9000)], at: morning + 1h)
     expect ask_page(0).rows[0].is_shut_out and times() == [0]
   })
 }
 
 test "a shut-out drive's later report changes neither its line nor the data folder" {
   with_server(() => {
-    for n in 1..=101 { report_wear("Z", [(u32(200 - n), u64(n), 1000, 0, 0)]) }
+    for n in 1..=101 {
+      report("Z", [exact(u32(200 - n), u64(n), 1000)], at: morning)
+    }
+
     shut_out = listed(["Z 100 100000 0 0 100 shut_out 2027-01-07T07:00:00Z"])
     expect list("") == shut_out
 
     wait(1h)
     journals = ["data/state.0", "data/state.1"]
     before = journals.map(path => read_file_bytes(path) else panic("the store has both"))
-    report_wear("Z", [(200, 102, 2000, 0, 0)], morning + 1h)
+    report("Z", [exact(200, 102, 2000)], at: morning + 1h)
     expect list("") == shut_out
     for at, path in journals { expect read_file_bytes(path) == before[at] }
   })
@@ -870,13 +858,13 @@ test "a shut-out drive's later report changes neither its line nor the data fold
 
 test "whatever fails, a time that was listed stays, and a start makes no drive look fresh" {
   with_server(() => {
-    for serial in ["a", "b"] { report_wear(serial, [(1, 1, 7, 0, 0)]) }
+    for serial in ["a", "b"] { report(serial, [exact(1, 1, 7)], at: morning) }
     expect times() == [0, 0]
 
     set_clock(morning + 100m)
     query = list_query_bytes(0)
     seen = simulate(() => {
-      report_each("a", [(1, 2, 7)])
+      report("a", [exact(1, 2, 7)])
       send("watcher", query, 2s)
     })
 
@@ -917,13 +905,13 @@ const five_lines: List<Text> = [
 
 fn report_five_drives() {
   report_four_drives()
-  report_wear("B", [(1, 3, 400, 1, 0)])
-  report_wear("A", [(1, 5, 9000, 50, 0)])
+  report("B", [exact(1, 3, 400, 1, 0)], at: morning)
+  report("A", [exact(1, 5, 9000, 50, 0)], at: morning)
   for n in 1..=100 {
-    report_wear("FULL", [(u32(101 - n), u64(n), u64.max_value(), 0, 0)])
+    report("FULL", [exact(u32(101 - n), u64(n), u64.max_value())], at: morning)
   }
 
-  report_wear("FULL", [(2, 101, 0, 0, 0)])
+  report("FULL", [exact(2, 101, 0)], at: morning)
 }
 
 test "with no drives, list prints its heading alone" {
@@ -1018,7 +1006,7 @@ test "list takes each option that its help offers, however that's asked for" {
 fn report_many_drives() -> List<Text> {
   report_five_drives()
   serials = List.filled_by(100, i => "N{i.zero_pad(3)}")
-  for serial in serials { report_wear(serial, [(1, 1, 7, 0, 0)]) }
+  for serial in serials { report(serial, [exact(1, 1, 7)], at: morning) }
 
   five_lines + serials.map(serial => "{serial} 1 7 0 0 1 ok 2027-01-07T07:00:00Z")
 }
@@ -1026,7 +1014,7 @@ fn report_many_drives() -> List<Text> {
 test "a drive's line says when it last reported, be it idle or rebuilt, and a kill changes none" {
   with_server(() => {
     others = report_many_drives()[1..]
-    report_wear("Q", [(1, 1, 20_000, 0, 0)], morning + 1h + 900ms)
+    report("Q", [exact(1, 1, 20_000)], at: morning + 1h + 900ms)
     query = list_query_bytes(0, "N099", size: 143)
     reply = send("operator", query)
     page = read_page(query, reply)
@@ -1034,10 +1022,10 @@ test "a drive's line says when it last reported, be it idle or rebuilt, and a ki
     expect reply.be64(135) == 1_799_308_800
     expect list("--top 2") == listed([full_line, "Q 1 20000 0 0 1 ok 2027-01-07T08:00:00Z"])
 
-    report_wear("Q", [(1, 2, 20_000, 0, 0)], morning + 2h)
+    report("Q", [exact(1, 2, 20_000)], at: morning + 2h)
     expect list("") == listed([full_line, "Q 1 20000 0 0 2 ok 2027-01-07T09:00:00Z"] + others)
 
-    report_wear("Q", [(0, 3, 50, 0, 0)], morning + 3h)
+    report("Q", [exact(0, 3, 50)], at: morning + 3h)
     rebuilt = listed([full_line, "Q 2 20050 0 0 3 ok 2027-01-07T10:00:00Z"] + others)
     expect list("") == rebuilt
 
@@ -1066,14 +1054,14 @@ test "a drive in old saved data has no time until it reports again" {
     expect list("") == listed([without_time])
 
     // Neither a repeat nor another drive's report gives it one.
-    report_wear("OLD", [(5, 9, 700, 1, 0)])
-    report_wear("NEW", [(1, 1, 7, 0, 0)])
+    report("OLD", [exact(5, 9, 700, 1, 0)], at: morning)
+    report("NEW", [exact(1, 1, 7)], at: morning)
     kill()
     start([])
     new_line = "NEW 1 7 0 0 1 ok 2027-01-07T07:00:00Z"
     expect list("") == listed([without_time, new_line])
 
-    report_wear("OLD", [(5, 10, 800, 1, 0)], morning + 5h)
+    report("OLD", [exact(5, 10, 800, 1, 0)], at: morning + 5h)
     expect list("") == listed(["OLD 1 800 1 0 10 ok 2027-01-07T12:00:00Z", new_line])
   })
 }
@@ -1172,7 +1160,7 @@ test "list prints each drive once, even one whose wear leaps while it runs" {
   with_relay(
     (upstream, earlier, reply) => {
       if earlier == 0 {
-        leap = Reading { sequence: 2, power_ons: 1, counters: only_bytes(10_000) }
+        leap = exact(1, 2, 10_000)
         for serial in ["N000", "N099"] { _ = Udp.write(upstream, report_bytes(serial, leap)) }
       }
 

@@ -22,9 +22,16 @@ pub fn reading(power_ons: u32, sequence: u64, wear: u64) -> Reading {
   Reading { sequence, power_ons, counters: counters(wear) }
 }
 
-// Counters with no erase cycles and no reallocated blocks.
-pub fn only_bytes(bytes_written: u64) -> Counters {
-  Counters { bytes_written, erase_cycles: 0, reallocated_blocks: 0 }
+// For a test in which a counter's own value matters.
+pub fn exact(
+  power_ons: u32,
+  sequence: u64,
+  bytes: u64,
+  erases: u64 = 0,
+  blocks: u64 = 0,
+) -> Reading {
+  worn = Counters { bytes_written: bytes, erase_cycles: erases, reallocated_blocks: blocks }
+  Reading { sequence, power_ons, counters: worn }
 }
 
 fn header(kind: u8, serial: Str) -> List<u8> {
