@@ -5,7 +5,9 @@ import system { FakeDisk, FakeEnv, FakeLog }
 import server/saved_state
 import ./drives { Lifetime, Serial }
 import ./fleet { Member, Step, is_at_most, play, serial_of }
-import ./samples { counters, list_query_bytes, morning, query_bytes, reading, report_bytes, total }
+import ./samples {
+  counters, list_query_bytes, morning, numbered_serials, query_bytes, reading, report_bytes, total,
+}
 import ./state { Roster, State }
 
 // The highest totals that the table has had so far, for each Member.
@@ -326,14 +328,10 @@ fn save_reports(serials: [Serial], sent: drives.Reading) {
   _ = database.change(rules.no_caller(), (state, _) => state.merge_all(reports, 100_000))
 }
 
-fn numbered_serials(count: Size) -> List<Serial> {
-  List.filled_by(count, i => Serial.of("SN-{i.zero_pad(5)}") else panic("that's a serial"))
-}
-
 test "a roster catches up with the saved table, however many edits it has missed" {
-  serials = numbered_serials(each(1, max_batch_size, 3 * state.remembered_edits))
+  serials = numbered_serials(each(1, max_batch_size, 3 * state.remembered_edits)).sorted()
   with saved_state.Store = database.open_in("data") {
-    save_reports(["SN-00000", "idle"], reading(7, 1, 10))
+    save_reports(["SN-0", "idle"], reading(7, 1, 10))
     var roster = Roster(database.state())
     save_reports(serials, reading(1, 2, 20))
 

@@ -10,14 +10,29 @@ import ./listing { Order, Page, Row }
 import ./model { Model, bookmark_of, plain_page }
 import ./old_data
 import ./samples {
-  Answer, counters, exact, list_query_bytes, morning, query_bytes, read_page, read_reply, reading,
-  report_bytes, total, with_byte,
+  Answer, counters, exact, list_query_bytes, morning, only_bytes, query_bytes, read_page,
+  read_reply, reading, report_bytes, total, with_byte,
 }
 
 with scenarios
 
-fn with_server(scene: fn()) {
-  scenarios.run(main, settings: ["--listen", "127.0.0.1:8090"], scene)
+fn server_options(max_drives: Size? = none) -> List<Text> {
+  var options: List<Text> = ["--listen", "127.0.0.1:8090"]
+  if max_drives is some(limit) { options += ["--max-drives", "{limit}"] }
+  options
+}
+
+fn run_nothing() {}
+
+// `files` are on the disk before the collector starts, and `beside` runs in the background.
+fn with_server(
+  max_drives: Size? = none,
+  files: [(Str, [u8])] = [],
+  beside: concurrent fn() = run_nothing,
+  scene: fn(),
+) {
+  options = server_options(max_drives)
+  scenarios.run(main, settings: options.map(it => it[..]), files: files, beside: beside, scene)
 }
 
 // Sends a datagram, and returns the reply, which is empty if there wasn't one.
@@ -31,6 +46,14 @@ fn report(serial: Str, readings: [Reading], at: Moment? = none) {
   for sent in readings {
     if at is some(time) { set_clock(time) }
     expect send(serial, report_bytes(serial, sent)).is_empty()
+  }
+}
+
+// Gives a new drive all 100 of its epochs, each with these counters. Its last report has power-on
+// count 1 and sequence number 100, and its next rebuild shuts it out.
+fn use_up_epochs(serial: Str, worn: Counters, at: Moment? = none) {
+  for n in 1..=100 {
+    report(serial, [Reading { power_ons: u32(101 - n), sequence: u64(n), counters: worn }], at)
   }
 }
 
@@ -101,7 +124,7 @@ test "totals outlast a power failure, and old reports are still known to be old"
 }
 
 test "a full table turns new drives away, and goes on following those that it has" {
-  scenarios.run(main, settings: ["--listen", "127.0.0.1:8090", "--max-drives", "2"], () => {
+  with_server(max_drives: 2, () => {
     since = checkpoint()
     for serial in ["a", "b", "c"] { report(serial, [reading(7, 1, 10)]) }
     expect since.was_logged(`rejected a report reason="too_many_drives" serial="c"`)
@@ -158,7 +181,8 @@ fn main_with_failing_socket() -> u8 {
 }
 
 test "a socket that fails ends the collector with an error, so that it can be restarted" {
-  scenarios.run(main_with_failing_socket, settings: ["--listen", "127.0.0.1:8090"], () => {
+  scenarios.run(main_with_failing_socket, autostart: false, () => {
+    start(server_options())
     since = checkpoint()
     wait(2s)
     expect since.exit_codes() == [1] and since.was_logged("the socket failed")
@@ -314,7 +338,7 @@ test "half of the most bytes that a report can give is worked out exactly" {
 
 test "a slip doesn't shut out a drive that's in its last epoch, though a rebuild does" {
   with_server(() => {
-    for n in 1..=100 { report("FULL", [exact(u32(101 - n), u64(n), 5000)]) }
+    use_up_epochs("FULL", only_bytes(5000))
     expect ask("FULL").epoch_count == 100 and ask("FULL").lifetime.bytes_written == 500_000
 
     since = checkpoint()
@@ -331,7 +355,8 @@ test "a slip doesn't shut out a drive that's in its last epoch, though a rebuild
 test "a rebuild past the last epoch is logged, and the totals stay" {
   with_server(() => {
     since = checkpoint()
-    for number in 1..=101 { report("a", [reading(u32(200 - number), u64(number), 1)]) }
+    use_up_epochs("a", counters(1))
+    report("a", [reading(0, 101, 1)])
 
     expect since.was_logged(`rejected a report reason="too_many_epochs" serial="a"`)
     expect ask("a").lifetime == total(100)
@@ -340,7 +365,8 @@ test "a rebuild past the last epoch is logged, and the totals stay" {
 
 test "a drive that has run out of epochs is still rejected once its power-on count catches up" {
   with_server(() => {
-    for number in 1..=101 { report("a", [reading(u32(200 - number), u64(number), 1)]) }
+    use_up_epochs("a", counters(1))
+    report("a", [reading(0, 101, 1)])
     expect ask("a").lifetime == total(100)
 
     power_loss()
@@ -381,11 +407,11 @@ fn count_logged(since: Checkpoint, text: Str) -> Int {
 }
 
 test "a flood of rejected reports is only counted, and leaves room for other warnings" {
-  scenarios.run(main, settings: ["--listen", "127.0.0.1:8090", "--max-drives", "1"], () => {
-    for number in 1..=100 { report("worn", [reading(u32(200 - number), u64(number), 1)]) }
+  with_server(max_drives: 1, () => {
+    use_up_epochs("worn", counters(1))
 
     (serial, reason) = each(("new", "too_many_drives"), ("worn", "too_many_epochs"))
-    rejected = report_bytes(serial, reading(1, 101, 1))
+    rejected = report_bytes(serial, reading(0, 101, 1))
     since = checkpoint()
     flood(List.filled(150, rejected))
     expect count_logged(since, "rejected a report reason=\"{reason}\"") == lines_for_flood
@@ -464,7 +490,7 @@ fn send_after_far_behind_flood(datagram: List<u8>) {
 test "a flood of reports that are far behind is only counted, and leaves room for a rejection" {
   with_server(() => {
     report("BEHIND", [exact(40, 900, 5000)])
-    for n in 1..=100 { report("FULL", [exact(u32(101 - n), u64(n), 5000)]) }
+    use_up_epochs("FULL", only_bytes(5000))
     report("FULL", [exact(2, 103, 100)])
 
     since = checkpoint()
@@ -515,7 +541,7 @@ fn from_field_of(client: Str) -> Text {
 }
 
 test "each line of a batch names its own report and sender" {
-  scenarios.run(main, settings: ["--listen", "127.0.0.1:8090", "--max-drives", "2"], () => {
+  with_server(max_drives: 2, () => {
     from = ["a", "b", "c"].map(client => from_field_of(client))
     expect Set.of(from).size == 3
     report("a", [reading(7, 1, 10)])
@@ -593,7 +619,7 @@ type Bursts = List<(Burst, Bool)> where it.size <= 5
 test "replies and the log agree with a plain model, through batches and power failures" (
   bursts: Bursts,
 ) {
-  scenarios.run(main, settings: ["--listen", "127.0.0.1:8090", "--max-drives", "2"], () => {
+  with_server(max_drives: 2, () => {
     var model = Model { max_drives: 2 }
     var lines = List<Text>()
     var sequence: u64 = 3
@@ -829,9 +855,7 @@ test "a report that's repeated, late, far behind or not saved leaves its drive's
 
 test "a shut-out drive keeps the time of its last accepted report" {
   with_server(() => {
-    for n in 1..=100 {
-      report("FULL", [exact(u32(101 - n), u64(n), 5000)], at: morning)
-    }
+    use_up_epochs("FULL", only_bytes(5000), at: morning)
 
     report("FULL", [exact(2, 101, 0), exact(2, 101, 0), exact(2, 102, 9000)], at: morning + 1h)
     expect ask_page(0).rows[0].is_shut_out and times() == [0]
@@ -840,9 +864,8 @@ test "a shut-out drive keeps the time of its last accepted report" {
 
 test "a shut-out drive's later report changes neither its line nor the data folder" {
   with_server(() => {
-    for n in 1..=101 {
-      report("Z", [exact(u32(200 - n), u64(n), 1000)], at: morning)
-    }
+    use_up_epochs("Z", only_bytes(1000), at: morning)
+    report("Z", [exact(0, 101, 1000)], at: morning)
 
     shut_out = listed(["Z 100 100000 0 0 100 shut_out 2027-01-07T07:00:00Z"])
     expect list("") == shut_out
@@ -907,9 +930,7 @@ fn report_five_drives() {
   report_four_drives()
   report("B", [exact(1, 3, 400, 1, 0)], at: morning)
   report("A", [exact(1, 5, 9000, 50, 0)], at: morning)
-  for n in 1..=100 {
-    report("FULL", [exact(u32(101 - n), u64(n), u64.max_value())], at: morning)
-  }
+  use_up_epochs("FULL", only_bytes(u64.max_value()), at: morning)
 
   report("FULL", [exact(2, 101, 0)], at: morning)
 }
@@ -1044,7 +1065,7 @@ test "a drive in old saved data has no time until it reports again" {
     ("data/state.1", journal[..]),
     ("data/state.end", old_data.journal_end.bytes),
   ]
-  scenarios.run(main, settings: ["--listen", "127.0.0.1:8090"], files: files, () => {
+  with_server(files: files, () => {
     without_time = "OLD 1 700 1 0 9 ok -"
     expect send("operator", list_query_bytes(0)).be64(135) == 0
     expect list("") == listed([without_time])
@@ -1096,7 +1117,7 @@ fn relay(pass: fn(net.Socket, Int, List<u8>) -> List<List<u8>>) {
 }
 
 fn with_relay(pass: concurrent fn(net.Socket, Int, List<u8>) -> List<List<u8>>, scene: fn()) {
-  scenarios.run(main, settings: ["--listen", "127.0.0.1:8090"], beside: () => relay(pass), scene)
+  with_server(beside: () => relay(pass), scene)
 }
 
 test "list prints every page, even if a reply is lost and the rest come twice" {

@@ -2,7 +2,7 @@ import u128
 import ./drives { Drive, Lifetime, Serial }
 import ./listing { ReportTime }
 import ./model { plain_page }
-import ./samples { morning, reading }
+import ./samples { morning, numbered_serials, reading }
 
 // Serials that begin alike or are at the ends of the range, and totals on both sides of 64 bits.
 // There are few of each, so that they often tie.
@@ -78,8 +78,9 @@ test "a page is what sorting each drive's latest row would give" (
 
 test "pages stay right through many more changes than may be put off" {
   var ranked = Ranking(), latest = Map<Serial, Row>()
+  numbered = numbered_serials(1000)
   for step in 0..25_000 {
-    serial = Serial.of("SN-{step * 7 % 1000}") else panic("that's a serial")
+    serial = numbered[step * 7 % 1000]
     row = Row(serial, Drive(reading(1, u64(step), u64(step % 13)), morning))
     ranked.put(row)
     latest[serial] = row

@@ -34,6 +34,16 @@ pub fn exact(
   Reading { sequence, power_ons, counters: worn }
 }
 
+// Counters with no erase cycles and no reallocated blocks.
+pub fn only_bytes(bytes_written: u64) -> Counters {
+  Counters { bytes_written, erase_cycles: 0, reallocated_blocks: 0 }
+}
+
+// SN-0, SN-1 and so on.
+pub fn numbered_serials(count: Size) -> List<Serial> {
+  List.filled_by(count, i => Serial.of("SN-{i}") else panic("that's a serial"))
+}
+
 fn header(kind: u8, serial: Str) -> List<u8> {
   var bytes = concat(["WEAR", [1, kind], serial])
   bytes.grow_to(26, 0)

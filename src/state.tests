@@ -1,5 +1,5 @@
 import ./fleet { Member, Step, is_at_most, play, serial_of }
-import ./samples { counters, morning, reading }
+import ./samples { counters, morning, numbered_serials, reading }
 
 fn with_drives(serials: [Serial]) -> State {
   var state = State {}
@@ -16,9 +16,7 @@ fn bucket(place: Place) -> u64 { place.0 >> 60 }
 
 test "serials that were crafted to pile up in one collector are spread out in another" {
   known_secret = new_secret()
-  crafted = List
-    .filled_by(8_000, i => Serial.of("SN-{i}") else panic("that's a serial"))
-    .filter(serial => bucket(place_of(known_secret, serial)) == 0)
+  crafted = numbered_serials(8_000).filter(serial => bucket(place_of(known_secret, serial)) == 0)
   expect crafted.size > 400
 
   state = with_drives(crafted)
