@@ -2,8 +2,8 @@
 import tasks
 import u128 { U128 }
 import server/scenarios {
-  Checkpoint, CommandResult, checkpoint, kill, move_clock, power_loss, read_file_bytes, run_command,
-  send_sigterm, set_disk_fault, start, stored_rows, udp_connect_to, wait, write_bytes,
+  Checkpoint, checkpoint, kill, move_clock, power_loss, read_file_bytes, run_command, send_sigterm,
+  set_disk_fault, start, stored_rows, wait,
 }
 import ./drives { Counters, Lifetime, Reading }
 import ./listing { Order, Page, Row }
@@ -13,55 +13,15 @@ import ./samples {
   Answer, counters, exact, list_query_bytes, morning, only_bytes, query_bytes, read_page,
   read_reply, reading, report_bytes, total, with_byte,
 }
+import ./scenes/sample_drives {
+  five_lines, full_line, report_five_drives, report_four_drives, report_many_drives,
+}
+import ./scenes/steps {
+  ask, ask_page, bytes_by_epoch, drive_lines, flood, list, listed, outline, report, send,
+  server_options, set_clock, use_up_epochs, with_server,
+}
 
 with scenarios
-
-fn server_options(max_drives: Size? = none) -> List<Text> {
-  var options: List<Text> = ["--listen", "127.0.0.1:8090"]
-  if max_drives is some(limit) { options += ["--max-drives", "{limit}"] }
-  options
-}
-
-fn run_nothing() {}
-
-// `files` are on the disk before the collector starts, and `beside` runs in the background.
-fn with_server(
-  max_drives: Size? = none,
-  files: [(Str, [u8])] = [],
-  beside: concurrent fn() = run_nothing,
-  scene: fn(),
-) {
-  options = server_options(max_drives)
-  scenarios.run(main, settings: options.map(it => it[..]), files: files, beside: beside, scene)
-}
-
-// Sends a datagram, and returns the reply, which is empty if there wasn't one.
-fn send(client: Str, bytes: [u8], limit: Duration = 100ms) -> List<u8> {
-  udp_connect_to(client, 8090)
-  write_bytes(client, bytes, limit).bytes()
-}
-
-// Sends a drive's readings in order. With `at`, the clock is set to that time before each one.
-fn report(serial: Str, readings: [Reading], at: Moment? = none) {
-  for sent in readings {
-    if at is some(time) { set_clock(time) }
-    expect send(serial, report_bytes(serial, sent)).is_empty()
-  }
-}
-
-// Gives a new drive all 100 of its epochs, each with these counters. Its last report has power-on
-// count 1 and sequence number 100, and its next rebuild shuts it out.
-fn use_up_epochs(serial: Str, worn: Counters, at: Moment? = none) {
-  for n in 1..=100 {
-    report(serial, [Reading { power_ons: u32(101 - n), sequence: u64(n), counters: worn }], at)
-  }
-}
-
-fn set_clock(to: Moment) { move_clock(to - Moment.from_ms(checkpoint().at)) }
-
-fn ask(serial: Str) -> Answer {
-  read_reply(serial, send("operator", query_bytes(serial), 10s))
-}
 
 test "a query gets a drive's totals, for each epoch and for its lifetime" {
   with_server(() => {
@@ -261,14 +221,6 @@ test "a new epoch is logged once, and ordinary reports aren't logged" {
   })
 }
 
-fn bytes_by_epoch(serial: Str) -> List<u64> { ask(serial).epochs.map(it => it.bytes_written) }
-
-// The log's lines about drives, up to their senders.
-fn drive_lines(since: Checkpoint) -> List<Text> {
-  logged = since.log_lines().filter(line => line.contains("serial="))
-  logged.map(line => copy line.cut_text(" from=").0)
-}
-
 test "a small slip in a drive's counters opens no epoch" {
   with_server(() => {
     worn = Counters { bytes_written: 5000, erase_cycles: 12, reallocated_blocks: 3 }
@@ -388,14 +340,6 @@ test "malformed datagrams are logged with the reason, but a flood of them is onl
     wait(1s)
     _ = send("stranger", "?")
     expect since.was_logged("left_out=50")
-  })
-}
-
-// Sends the datagrams in order, a millisecond apart, so that each is a batch of its own.
-fn flood(datagrams: [List<u8>]) {
-  _ = tasks.map_index(datagrams.size, i => {
-    _ = tasks.sleep(1ms * i)
-    expect send("flooder-{i}", datagrams[i]).is_empty()
   })
 }
 
@@ -670,23 +614,6 @@ test "replies and the log agree with a plain model, through batches and power fa
   })
 }
 
-fn ask_page(order: u8, serial: Str = "", total: U128 = u128.zero, size: Size = 1400) -> Page {
-  query = list_query_bytes(order, serial, total, size, id: 77)
-  read_page(query, send("operator", query, 10s))
-}
-
-// A page's serials, and then "..." if more follow.
-fn outline(page: Page) -> Text {
-  page.rows.map(row => row.serial).join(" ") + if page.has_more { " ..." } else { "" }
-}
-
-fn report_four_drives() {
-  report("B", [exact(40, 1, 5000, 12, 3), exact(1, 2, 300, 1, 0)], at: morning)
-  report("a", [exact(1, 7, 5300, 2, 9)], at: morning)
-  report("A", [exact(1, 4, 100, 50, 0)], at: morning)
-  report("AA", [exact(3, 9, 5200, 13, 0)], at: morning)
-}
-
 test "with no drives, a page is empty in every order" {
   with_server(() => {
     for order in 0..4 {
@@ -905,36 +832,6 @@ test "whatever fails, a time that was listed stays, and a start makes no drive l
   })
 }
 
-// What `list` prints for these lines, which are given with spaces for tabs.
-fn listed(lines: [Str]) -> CommandResult {
-  heading =
-    "serial epochs bytes_written erase_cycles reallocated_blocks sequence status last_report\n"
-  CommandResult { stdout: (heading + lines.map(line => line + "\n").join("")).replace(" ", "\t") }
-}
-
-fn list(options: Str, port: Int = 8090) -> CommandResult {
-  run_command("list --from 127.0.0.1:{port} {options}")
-}
-
-const full_line = "FULL 100 1844674407370955161500 0 0 100 shut_out 2027-01-07T07:00:00Z"
-
-const five_lines: List<Text> = [
-  full_line,
-  "A 1 9000 50 0 5 ok 2027-01-07T07:00:00Z",
-  "B 2 5400 13 3 3 ok 2027-01-07T07:00:00Z",
-  "a 1 5300 2 9 7 ok 2027-01-07T07:00:00Z",
-  "AA 1 5200 13 0 9 ok 2027-01-07T07:00:00Z",
-]
-
-fn report_five_drives() {
-  report_four_drives()
-  report("B", [exact(1, 3, 400, 1, 0)], at: morning)
-  report("A", [exact(1, 5, 9000, 50, 0)], at: morning)
-  use_up_epochs("FULL", only_bytes(u64.max_value()), at: morning)
-
-  report("FULL", [exact(2, 101, 0)], at: morning)
-}
-
 test "with no drives, list prints its heading alone" {
   with_server(() => { expect list("") == listed([]) })
 }
@@ -1021,15 +918,6 @@ test "list takes each option that its help offers, however that's asked for" {
       expect list("{words[0]} {value}") == listed([])
     }
   })
-}
-
-// Returns the lines for all 105 drives.
-fn report_many_drives() -> List<Text> {
-  report_five_drives()
-  serials = List.filled_by(100, i => "N{i.zero_pad(3)}")
-  for serial in serials { report(serial, [exact(1, 1, 7)], at: morning) }
-
-  five_lines + serials.map(serial => "{serial} 1 7 0 0 1 ok 2027-01-07T07:00:00Z")
 }
 
 test "a drive's line says when it last reported, be it idle or rebuilt, and a kill changes none" {
