@@ -1,12 +1,15 @@
 // Scenes of how reports are merged, and what a query then shows.
 import tasks
-import server/scenarios { checkpoint, power_loss, start, stored_rows }
-import /src/drives { Counters, Reading }
+import server/scenarios { checkpoint, power_loss, send_sigterm, start, stored_rows }
+import /src/drives { Counters, Lifetime, Reading }
 import /src/samples {
-  Answer, counters, exact, only_bytes, query_bytes, read_reply, reading, report_bytes, total,
-  with_byte,
+  Answer, counters, exact, morning, only_bytes, query_bytes, read_reply, reading, report_bytes,
+  total, with_byte,
 }
-import ./steps { ask, bytes_by_epoch, drive_lines, report, send, use_up_epochs, with_server }
+import ./steps {
+  ask, bytes_by_epoch, drive_lines, list, listed, report, send, server_options, use_up_epochs,
+  with_server,
+}
 
 with scenarios
 
@@ -70,6 +73,42 @@ test "a full table turns new drives away, and goes on following those that it ha
   })
 }
 
+test "a lower --max-drives drops no drive, and a higher one lets more in" {
+  with_server(max_drives: 3, () => {
+    for serial in ["A", "B", "C"] { report(serial, [exact(1, 1, 100)], at: morning) }
+
+    send_sigterm()
+    start(server_options(max_drives: 1))
+    since = checkpoint()
+    report("C", [exact(1, 2, 200)], at: morning)
+    report("D", [exact(1, 1, 300)], at: morning)
+    expect drive_lines(since) == [`warn: rejected a report reason="too_many_drives" serial="D"`]
+    expect list("") == listed([
+      "C 1 200 0 0 2 ok 2027-01-07T07:00:00Z",
+      "A 1 100 0 0 1 ok 2027-01-07T07:00:00Z",
+      "B 1 100 0 0 1 ok 2027-01-07T07:00:00Z",
+    ])
+
+    send_sigterm()
+    start(server_options(max_drives: 4))
+    report("D", [exact(1, 1, 300)], at: morning)
+    report("E", [exact(1, 1, 400)], at: morning)
+    expect list("--top 2")
+      == listed(["D 1 300 0 0 1 ok 2027-01-07T07:00:00Z", "C 1 200 0 0 2 ok 2027-01-07T07:00:00Z"])
+  })
+}
+
+test "of two reports with sequence number 0, the first stands, though it's all zeros" {
+  with_server(() => {
+    report("Z", [exact(0, 0, 0), exact(0, 0, 500)], at: morning)
+    expect list("") == listed(["Z 1 0 0 0 0 ok 2027-01-07T07:00:00Z"])
+    expect list("--at-least 1") == listed([])
+
+    report("Z", [exact(0, 1, 7)], at: morning)
+    expect list("") == listed(["Z 1 7 0 0 1 ok 2027-01-07T07:00:00Z"])
+  })
+}
+
 test "each drive that reports gets one saved row" {
   with_server(() => {
     report("a", [reading(1, 1, 10)])
@@ -129,6 +168,20 @@ test "a power-on count that fell shows a rebuild, even with more bytes written" 
   with_server(() => {
     report("COUNT", [exact(40, 1, 5000), exact(39, 2, 6000)])
     expect bytes_by_epoch("COUNT") == [5000, 6000] and ask("COUNT").lifetime.bytes_written == 11_000
+  })
+}
+
+test "a power-on count that wraps around has fallen" {
+  with_server(() => {
+    rebuilt = exact(0, 2, 1100, 5, 2)
+    report("W", [exact(u32.max_value(), 1, 1000, 4, 2), rebuilt], at: morning)
+    expect list("") == listed(["W 2 2100 9 4 2 ok 2027-01-07T07:00:00Z"])
+
+    reply = send("operator", query_bytes("W", skip: 1, size: 106))
+    lifetime = Lifetime { bytes_written: 2100, erase_cycles: 9, reallocated_blocks: 4 }
+    expect reply.size == 106
+    expect read_reply("W", reply)
+      == Answer { id: 0, skip: 1, epoch_count: 2, lifetime, epochs: [rebuilt.counters] }
   })
 }
 
