@@ -10,7 +10,7 @@ import tasks
 import server/rules
 import server/saved_state
 import ./drives { Outcome, Received, Report }
-import ./state { Roster, State, database }
+import ./state { FleetCache, State, database }
 import ./warnings { Warnings }
 import ./wire
 
@@ -31,10 +31,10 @@ type Inbox = concurrent fn(take queue.Request<Arrival>) -> queue.Response<Arriva
 
 // Runs until SIGTERM arrives or the socket fails, and then handles what it has already received.
 // Returns false if the socket failed.
-pub fn serve(socket: net.Socket, take roster: Roster, max_drives: Size) -> Bool {
+pub fn serve(socket: net.Socket, take cache: FleetCache, max_drives: Size) -> Bool {
   (_, was_told_to_stop) = queue.Queue<Arrival>.new(max_backlog).with_handle(
     inbox => tasks.all(
-      () => handle_until_closed(socket, inbox, edit roster, max_drives),
+      () => handle_until_closed(socket, inbox, edit cache, max_drives),
       () => receive_until_stopped(socket, inbox),
     )
   )
@@ -97,7 +97,7 @@ fn receive(socket: net.Socket, inbox: Inbox) -> Bool {
   }
 }
 
-fn handle_until_closed(socket: net.Socket, inbox: Inbox, edit roster: Roster, max_drives: Size) {
+fn handle_until_closed(socket: net.Socket, inbox: Inbox, edit cache: FleetCache, max_drives: Size) {
   // Each batch is handled once, as it came from the queue, until that's closed or this is canceled.
   claim last queue.pop_many<Arrival> returned :done | :not_yet
   claim before queue.pop_many<Arrival>(_, _) {
@@ -112,7 +112,7 @@ fn handle_until_closed(socket: net.Socket, inbox: Inbox, edit roster: Roster, ma
 
   var allowances = Allowances { far_behind: Warnings(), others: Warnings() }
   while queue.pop_many(inbox, max_batch_size) is :ok(batch) {
-    handle_batch(socket, batch, edit roster, max_drives, edit allowances)
+    handle_batch(socket, batch, edit cache, max_drives, edit allowances)
   }
 }
 
@@ -130,7 +130,7 @@ spec fn reports_in(batch: [Arrival]) -> [Received] {
 fn handle_batch(
   socket: net.Socket,
   batch: [Arrival],
-  edit roster: Roster,
+  edit cache: FleetCache,
   max_drives: Size,
   edit allowances: Allowances,
 ) {
@@ -160,9 +160,9 @@ fn handle_batch(
   if not reports.is_empty() { save(reports, senders, max_drives, edit allowances) }
 
   // Doing this for every batch leaves a list query with no backlog of edits to wait for.
-  roster.catch_up(database.state())
+  cache.catch_up(database.state())
 
-  answering = tasks.limit_waits(max_reply_time, () => answer_queries(socket, batch, edit roster))
+  answering = tasks.limit_waits(max_reply_time, () => answer_queries(socket, batch, edit cache))
   if answering is :out_of_time { allowances.others.log("couldn't send replies in time", []) }
 }
 
@@ -226,7 +226,7 @@ fn from_field(sender: net.Peer) -> (LogLine, LogLine) {
 
 type Answering = done | out_of_time
 
-fn answer_queries(socket: net.Socket, batch: [Arrival], edit roster: Roster) -> Answering {
+fn answer_queries(socket: net.Socket, batch: [Arrival], edit cache: FleetCache) -> Answering {
   // Until time runs out, each query gets one reply, sent to its sender. Nothing else gets any.
   spec asked = batch.filter(arrival => arrival.request is :query(_))
   spec listed = batch.filter(arrival => arrival.request is :list(_))
@@ -252,7 +252,7 @@ fn answer_queries(socket: net.Socket, batch: [Arrival], edit roster: Roster) -> 
     answering = match arrival.request {
       :report(_) => continue
       :query(query) => answer(socket, arrival.sender, query)
-      :list(query) => answer_list(socket, arrival.sender, query, edit roster)
+      :list(query) => answer_list(socket, arrival.sender, query, edit cache)
     }
 
     if answering is :out_of_time { return :out_of_time }
@@ -285,7 +285,7 @@ fn answer_list(
   socket: net.Socket,
   asker: net.Peer,
   query: wire.ListQuery,
-  edit roster: Roster,
+  edit cache: FleetCache,
 ) -> Answering {
   claim never uses network except [Udp.reply]
   claim Udp.reply.calls.size == 1
@@ -293,7 +293,7 @@ fn answer_list(
   claim before Udp.reply(_, to, bytes) {
     to == asker
       and bytes.size <= query.size
-      and (last Roster.page(_, followed, order, bookmark, max_rows) returned page
+      and (last FleetCache.page(_, followed, order, bookmark, max_rows) returned page
         and (last saved_state.Database<State>.state returned saved
           and identical(followed, saved.value))
         and order == query.order
@@ -302,7 +302,7 @@ fn answer_list(
         and bytes == wire.list_reply(query, page))
   }
 
-  page = roster.page(database.state(), query.order, query.bookmark, query.max_rows())
+  page = cache.page(database.state(), query.order, query.bookmark, query.max_rows())
   sending = Udp.reply(socket, asker, wire.list_reply(query, page))
   if sending is :timed_out | :canceled { :out_of_time } else { :done }
 }

@@ -8,7 +8,7 @@ import ./fleet { Member, Step, is_at_most, play, serial_of }
 import ./samples {
   counters, list_query_bytes, morning, numbered_serials, query_bytes, reading, report_bytes, total,
 }
-import ./state { Roster, State }
+import ./state { FleetCache, State }
 
 // The highest totals that the table has had so far, for each Member.
 type Peaks { totals: List<Lifetime> = Member.all.map(_ => total(0)) }
@@ -58,7 +58,7 @@ fn collect(socket: net.Socket, run: fleet.Run) {
   tasks.cancel_when(
     () => send_all(run),
     () => {
-      _ = tasks.all(() => serve(socket, Roster(database.state()), max_drives: 2), note_peaks)
+      _ = tasks.all(() => serve(socket, FleetCache(database.state()), max_drives: 2), note_peaks)
     },
   )
 }
@@ -98,7 +98,7 @@ fn serve_during(send: concurrent fn(net.Socket)) -> Bool? {
   :ok(client) = Udp.connect("127.0.0.1", 9125) else panic("the network has no faults")
   tasks.cancel_when(
     () => {
-      was_told_to_stop = serve(socket, Roster(database.state()), max_drives: 2)
+      was_told_to_stop = serve(socket, FleetCache(database.state()), max_drives: 2)
       if tasks.is_canceled() { none } else { some(was_told_to_stop) }
     },
     () => {
@@ -328,14 +328,14 @@ fn save_reports(serials: [Serial], sent: drives.Reading) {
   _ = database.change(rules.no_caller(), (state, _) => state.merge_all(reports, 100_000))
 }
 
-test "a roster catches up with the saved table, however many edits it has missed" {
+test "a cache catches up with the saved table, however many edits it has missed" {
   serials = numbered_serials(each(1, max_batch_size, 3 * state.remembered_edits)).sorted()
   with saved_state.Store = database.open_in("data") {
     save_reports(["SN-0", "idle"], reading(7, 1, 10))
-    var roster = Roster(database.state())
+    var cache = FleetCache(database.state())
     save_reports(serials, reading(1, 2, 20))
 
-    page = roster.page(database.state(), :bytes, none, 100_000)
+    page = cache.page(database.state(), :bytes, none, 100_000)
     expect page.rows.map(row => row.serial) == serials + ["idle"]
     expect page.rows.map(row => row.lifetime)
       == [total(30)] + List.filled(serials.size - 1, total(20)) + [total(10)]

@@ -108,14 +108,14 @@ fn choose(take fleet: List<Row>, order: Order, at_least: U128, top: Size?) -> Li
 
   prove every a: Row {
     every b: Row {
-      a.is_before(b, order) == (a.bookmark(order).rank() < b.bookmark(order).rank())
+      a.is_before(b, order) == (a.bookmark(order).sort_key() < b.bookmark(order).sort_key())
     }
   } by {
-    listing.ranks_sort_as_listed(a.bookmark(order), b.bookmark(order))
+    listing.keys_sort_as_listed(a.bookmark(order), b.bookmark(order))
   }
 
   fleet.retain(row => row.total(order) >= at_least)
-  fleet.sort_by(row => row.bookmark(order).rank())
+  fleet.sort_by(row => row.bookmark(order).sort_key())
   if top is some(count) { fleet.truncate(count) }
   fleet
 }

@@ -122,13 +122,21 @@ pub fn padded(serial: Serial) -> Padded {
   field
 }
 
-// A key that sorts as a listing does. With whole u64s, padding would make it 40 bytes and not 36.
-pub type Rank = ((u32, u32), (u32, u32), Padded)
+// A bookmark in a form that `<` sorts as a listing does. Its total is subtracted from the largest
+// U128, so that the highest comes first. With whole u64s, padding would make it 40 bytes and
+// not 36.
+pub data SortKey { inverted_high: (u32, u32), inverted_low: (u32, u32), serial: Padded }
+
+SortKey is Ordered
 
 fn halves(whole: u64) -> (u32, u32) { (u32(whole >> 32), u32.wrap(whole)) }
 
-pub fn Bookmark.rank(self) -> Rank {
-  (halves(u64.max_value() - @total.high), halves(u64.max_value() - @total.low), padded(@serial))
+pub fn Bookmark.sort_key(self) -> SortKey {
+  SortKey {
+    inverted_high: halves(u64.max_value() - @total.high),
+    inverted_low: halves(u64.max_value() - @total.low),
+    serial: padded(@serial),
+  }
 }
 
 pub proof fn padding_keeps_order(a: Serial, b: Serial) {
@@ -144,8 +152,8 @@ pub proof fn padding_keeps_order(a: Serial, b: Serial) {
   }
 }
 
-pub proof fn ranks_sort_as_listed(a: Bookmark, b: Bookmark) {
-  claim (a.rank() < b.rank()) == a.is_before(b)
+pub proof fn keys_sort_as_listed(a: Bookmark, b: Bookmark) {
+  claim (a.sort_key() < b.sort_key()) == a.is_before(b)
 
   padding_keeps_order(a.serial, b.serial)
 }

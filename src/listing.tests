@@ -30,11 +30,11 @@ test "a row's time is rounded down, and a clock that's out of range gives none" 
   }
 }
 
-test "a higher total has an earlier rank, whichever of its bits differ" {
+test "a higher total has an earlier key, whichever of its bits differ" {
   for bit in 1..128 {
     power = if bit < 64 { U128 { low: 1 << bit } } else { U128 { high: 1 << (bit - 64) } }
     below = u128.wrap(i128.max_value() >> (127 - bit))
-    expect Bookmark { serial: "b", total: power }.rank()
-      < Bookmark { serial: "a", total: below }.rank()
+    expect Bookmark { serial: "b", total: power }.sort_key()
+      < Bookmark { serial: "a", total: below }.sort_key()
   }
 }

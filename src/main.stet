@@ -12,7 +12,7 @@ import server/saved_state
 import ./collector
 import ./list_command
 import ./listing { Order }
-import ./state { Roster, database }
+import ./state { FleetCache, database }
 
 // The collector sends nothing but answers to queries, and only reports change the table.
 claim never uses network except [
@@ -76,11 +76,11 @@ fn serve_until_stopped(address: net.Address, max_drives: Size) {
   _serving = serving.begin()
 
   // This takes a while for a full table, and datagrams would be lost if the socket were open.
-  roster = Roster(database.state())
+  cache = FleetCache(database.state())
   socket = net.listen_udp(address.host, address.port)
   port = LocalPort.of_socket(socket) else fail SocketFailed {}
   Console.line("listening on {address.line_with_port(port)}")
-  if not collector.serve(socket, roster, max_drives) { fail SocketFailed {} }
+  if not collector.serve(socket, cache, max_drives) { fail SocketFailed {} }
 }
 
 fn collect(address: net.Address, data: Path, max_drives: Size) {

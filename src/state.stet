@@ -6,7 +6,7 @@ import server/saved_state
 import server/store
 import ./drives { Counters, Drive, Outcome, Received, Report, Serial }
 import ./listing { Bookmark, Order, Page, Row }
-import ./ranking { Ranking }
+import ./sorted_fleet { SortedFleet }
 
 type Secret = [u8; 16]
 
@@ -14,7 +14,7 @@ type Secret = [u8; 16]
 // comes after it, to keep two drives apart even if their hashes are equal.
 type Place = (u64, Serial)
 
-// Enough for a Roster to catch up with a batch, without reading the whole table again.
+// Enough for a FleetCache to catch up with a batch, without reading the whole table again.
 pub const remembered_edits = 4_096
 
 pub type State {
@@ -98,36 +98,36 @@ pub fn State.epochs(self, serial: Serial) -> List<Counters> uses nothing {
 
 // The saved drives in a listing's orders, as of some position in the table's history. The store's
 // own indexes would be simpler, but they make reports take three times as long.
-pub type Roster { ranking: Ranking, position: Int }
+pub type FleetCache { fleet: SortedFleet, position: Int }
 
-pub fn Roster.new(saved: State) -> Roster {
-  var ranked = Ranking(saved.drives.size())
-  for row in saved.drives.all() { ranked.put(Row(row.key().1, row.value())) }
+pub fn FleetCache.new(saved: State) -> FleetCache {
+  var fleet = SortedFleet(saved.drives.size())
+  for row in saved.drives.all() { fleet.put(Row(row.key().1, row.value())) }
 
-  Roster { ranking: ranked, position: saved.drives.watch_position() }
+  FleetCache { fleet: fleet, position: saved.drives.watch_position() }
 }
 
 // This goes by the table's own history, and not by the outcomes of reports, since a write that's
 // reported as failed may be saved after all.
-pub fn Roster.catch_up(edit self, saved: State) {
+pub fn FleetCache.catch_up(edit self, saved: State) {
   is_caught_up = saved.drives.edits_since(@position, (place, drive) => {
-    @ranking.put(Row(place.1, drive else panic("no drive is ever dropped")))
+    @fleet.put(Row(place.1, drive else panic("no drive is ever dropped")))
   })
 
-  if is_caught_up { @position = saved.drives.watch_position() } else { self = Roster(saved) }
+  if is_caught_up { @position = saved.drives.watch_position() } else { self = FleetCache(saved) }
 }
 
-pub fn Roster.page(
+pub fn FleetCache.page(
   edit self,
   saved: State,
   order: Order,
   bookmark: Bookmark?,
   max_rows: Size,
 ) -> Page {
-  claim result.rows.size <= max_rows and @ranking.gives(result, order, bookmark, max_rows)
+  claim result.rows.size <= max_rows and @fleet.gives(result, order, bookmark, max_rows)
 
   @catch_up(saved)
-  @ranking.page(order, bookmark, max_rows)
+  @fleet.page(order, bookmark, max_rows)
 }
 
 // Every drive is still there, with no total lower and no closed epoch changed.

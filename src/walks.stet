@@ -1,9 +1,9 @@
-// The rules for a walk, of any length and in any order. Each page comes from the ranking as it was
+// The rules for a walk, of any length and in any order. Each page comes from the fleet as it was
 // at that moment, and reports may have changed it in between.
-part of ranking
+part of sorted_fleet
 
 // Every drive is still there, with a total that's no lower, as the table's own rules ensure.
-spec fn Ranking.follows(self, earlier: Ranking, order: Order) -> Bool {
+spec fn SortedFleet.follows(self, earlier: SortedFleet, order: Order) -> Bool {
   every row: Row {
     if earlier.has(row) {
       @row_of(row.serial) is some(now) and now.amount(order) >= row.amount(order)
@@ -17,7 +17,7 @@ spec fn bookmark_for(pages: [Page], at: Int, order: Order) -> Bookmark? {
   (try previous.rows.last()).bookmark(order)
 }
 
-spec fn is_walk(pages: [Page], moments: [Ranking], order: Order, max_rows: Size) -> Bool {
+spec fn is_walk(pages: [Page], moments: [SortedFleet], order: Order, max_rows: Size) -> Bool {
   max_rows >= 1
     and moments.size == pages.size
     and (every at in 0..pages.size - 1 { pages[at].has_more })
@@ -32,7 +32,7 @@ spec fn is_walk(pages: [Page], moments: [Ranking], order: Order, max_rows: Size)
 // A drive that was listed can only move further back from the bookmark.
 pub proof fn walk_lists_no_drive_twice(
   pages: [Page],
-  moments: [Ranking],
+  moments: [SortedFleet],
   order: Order,
   max_rows: Size,
   first: Size,
@@ -60,7 +60,7 @@ pub proof fn walk_lists_no_drive_twice(
 
 proof fn pages_are_in_order(
   pages: [Page],
-  moments: [Ranking],
+  moments: [SortedFleet],
   order: Order,
   max_rows: Size,
   first: Size,
@@ -88,7 +88,7 @@ spec fn lists(page: Page, serial: Serial) -> Bool {
 // By serial every total counts as 0, so a walk in that order misses no drive at all.
 pub proof fn walk_misses_no_steady_drive(
   pages: [Page],
-  moments: [Ranking],
+  moments: [SortedFleet],
   order: Order,
   max_rows: Size,
   drive: Row,
@@ -107,7 +107,7 @@ pub proof fn walk_misses_no_steady_drive(
 
 proof fn is_listed_from(
   pages: [Page],
-  moments: [Ranking],
+  moments: [SortedFleet],
   order: Order,
   max_rows: Size,
   drive: Row,

@@ -187,7 +187,7 @@ pub fn parse_list_reply(query: ListQuery, bytes: [u8]) -> Page? {
     at = bare_page_size + done * row_size
     row = try parse_row(bytes[at..at + row_size])
     position = row.bookmark(query.order)
-    if previous is some(last) and position.rank() <= last.rank() { return none }
+    if previous is some(last) and position.sort_key() <= last.sort_key() { return none }
     previous = position
     rows.push(row)
   }

@@ -55,9 +55,9 @@ test "a page is what sorting each drive's latest row would give" (
   marked_total: Pick,
   max_rows: Pick,
 ) {
-  var ranked = Ranking(), latest = Map<Serial, Row>()
+  var fleet = SortedFleet(), latest = Map<Serial, Row>()
   for row in sketches.map(it => it.row()) {
-    ranked.put(row)
+    fleet.put(row)
     latest[row.serial] = row
   }
 
@@ -70,57 +70,57 @@ test "a page is what sorting each drive's latest row would give" (
   ]
   for order in Order.all {
     for bookmark in bookmarks {
-      expect ranked.page(order, bookmark, max_rows)
+      expect fleet.page(order, bookmark, max_rows)
         == plain_page(latest.values(), order, bookmark, max_rows)
     }
   }
 }
 
 test "pages stay right through many more changes than may be put off" {
-  var ranked = Ranking(), latest = Map<Serial, Row>()
+  var fleet = SortedFleet(), latest = Map<Serial, Row>()
   numbered = numbered_serials(1000)
   for step in 0..25_000 {
     serial = numbered[step * 7 % 1000]
     row = Row(serial, Drive(reading(1, u64(step), u64(step % 13)), morning))
-    ranked.put(row)
+    fleet.put(row)
     latest[serial] = row
-    expect ranked.by_order.all(ranks => ranks.pending.size < ranks.max_pending())
+    expect fleet.by_order.all(keys => keys.pending.size < keys.max_pending())
   }
 
   for order in Order.all {
-    expect ranked.page(order, none, 1000) == plain_page(latest.values(), order, none, 1000)
+    expect fleet.page(order, none, 1000) == plain_page(latest.values(), order, none, 1000)
   }
 }
 
-fn rank_of(serial: Pick, is_worn: Bool) -> Rank {
+fn key_of(serial: Pick, is_worn: Bool) -> SortKey {
   Bookmark {
     serial: serials[serial],
     total: if is_worn { u128.max_value } else { u128.zero },
-  }.rank()
+  }.sort_key()
 }
 
 type Step = add(Pick, Bool) | remove(Pick, Bool) | settle
 
-test "ranks read as a plain set does, whenever their changes are settled" (steps: List<Step>) {
-  var ranks = Ranks(room: 0), plain = Set<Rank>()
+test "keys read as a plain set does, whenever their changes are settled" (steps: List<Step>) {
+  var keys = KeySet(room: 0), plain = Set<SortKey>()
   for step in steps {
     match step {
       :add(serial, is_worn) => {
-        ranks.set(rank_of(serial, is_worn), is_present: true)
-        plain.add(rank_of(serial, is_worn))
+        keys.set(key_of(serial, is_worn), is_present: true)
+        plain.add(key_of(serial, is_worn))
       }
       :remove(serial, is_worn) => {
-        ranks.set(rank_of(serial, is_worn), is_present: false)
-        plain.swap_remove(rank_of(serial, is_worn))
+        keys.set(key_of(serial, is_worn), is_present: false)
+        plain.swap_remove(key_of(serial, is_worn))
       }
-      :settle => ranks.settle()
+      :settle => keys.settle()
     }
 
     all = plain.keys().sorted()
     for count in [0, 1, 3, 17] {
-      expect ranks.first_after(none, count) == all.first_items(count)
-      for last in [rank_of(0, true), rank_of(4, true), rank_of(2, false), rank_of(7, false)] {
-        expect ranks.first_after(last, count) == all.filter(it => it > last).first_items(count)
+      expect keys.first_after(none, count) == all.first_items(count)
+      for last in [key_of(0, true), key_of(4, true), key_of(2, false), key_of(7, false)] {
+        expect keys.first_after(last, count) == all.filter(it => it > last).first_items(count)
       }
     }
   }

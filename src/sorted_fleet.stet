@@ -5,89 +5,89 @@ part walks
 
 import sorted { SortedMap }
 import ./drives { Serial }
-import ./listing { Bookmark, Order, Padded, Page, Rank, Row, are_in_order, padded }
+import ./listing { Bookmark, Order, Padded, Page, SortKey, Row, are_in_order, padded }
 
-type Change = sorted.Entry<Rank, Bool>
+type Change = sorted.Entry<SortKey, Bool>
 
-// A sorted set of ranks. Nearly all of them are in one list, so its memory depends on how many
+// A sorted set of keys. Nearly all of them are in one list, so its memory depends on how many
 // there are, where a SortedMap's can double with the order that they came in. Changes are put off
 // and then made together, since each would move much of the list.
-type Ranks {
-  settled: List<Rank>,
-  pending: SortedMap<Rank, Bool> = SortedMap.new(),  // whether each rank is now present
+type KeySet {
+  settled: List<SortKey>,
+  pending: SortedMap<SortKey, Bool> = SortedMap.new(),  // whether each key is now present
 }
   claim is_ascending(@settled) and @pending.is_valid()
 
-spec fn is_ascending(ranks: [Rank]) -> Bool {
-  every later in 0..ranks.size {
-    every earlier in 0..later { ranks[earlier] < ranks[later] }
+spec fn is_ascending(keys: [SortKey]) -> Bool {
+  every later in 0..keys.size {
+    every earlier in 0..later { keys[earlier] < keys[later] }
   }
 }
 
-spec fn Ranks.has(self, rank: Rank) -> Bool { @pending.get(rank) else @settled.has(rank) }
+spec fn KeySet.has(self, key: SortKey) -> Bool { @pending.get(key) else @settled.has(key) }
 
-fn Ranks.new(room: Size) -> Ranks {
-  var settled = List<Rank>()
+fn KeySet.new(room: Size) -> KeySet {
+  var settled = List<SortKey>()
   settled.reserve_exact(room)
-  Ranks { settled }
+  KeySet { settled }
 }
 
 // Settling goes through the whole list, so a longer one waits for more changes.
-fn Ranks.max_pending(self) -> Size { max(1_024, @settled.size / 32) }
+fn KeySet.max_pending(self) -> Size { max(1_024, @settled.size / 32) }
 
-fn Ranks.set(edit self, rank: Rank, is_present: Bool) {
-  claim every other: Rank {
-    @has(other) == if other == rank { is_present } else { (old self).has(other) }
+fn KeySet.set(edit self, key: SortKey, is_present: Bool) {
+  claim every other: SortKey {
+    @has(other) == if other == key { is_present } else { (old self).has(other) }
   }
 
-  _ = @pending.put(rank, is_present)
+  _ = @pending.put(key, is_present)
   if @pending.size >= @max_pending() { @settle() }
 }
 
-// These ranks with those changes made, where both are in order.
-spec fn merged(ranks: [Rank], changes: [Change]) -> [Rank] {
-  decreases ranks.size + changes.size
+// These keys with those changes made, where both are in order.
+spec fn merged(keys: [SortKey], changes: [Change]) -> [SortKey] {
+  decreases keys.size + changes.size
 
-  if changes.is_empty() { return ranks }
-  if not ranks.is_empty() and ranks[0] < changes[0].key {
-    return [ranks[0]] + merged(ranks[1..], changes)
+  if changes.is_empty() { return keys }
+  if not keys.is_empty() and keys[0] < changes[0].key {
+    return [keys[0]] + merged(keys[1..], changes)
   }
 
-  others = if not ranks.is_empty() and ranks[0] == changes[0].key { ranks[1..] } else { ranks }
+  others = if not keys.is_empty() and keys[0] == changes[0].key { keys[1..] } else { keys }
   rest = merged(others, changes[1..])
   if changes[0].value { [changes[0].key] + rest } else { rest }
 }
 
-proof fn merging_makes_changes(ranks: [Rank], changes: [Change]) {
-  require is_ascending(ranks)
+proof fn merging_makes_changes(keys: [SortKey], changes: [Change]) {
+  require is_ascending(keys)
   require every later in 0..changes.size {
     every earlier in 0..later { changes[earlier].key < changes[later].key }
   }
 
-  decreases ranks.size + changes.size
+  decreases keys.size + changes.size
 
-  claim every rank: Rank {
-    merged(ranks, changes).has(rank)
-      == ((any change in changes { change.key == rank and change.value })
-        or (ranks.has(rank) and every change in changes { change.key != rank }))
+  claim every key: SortKey {
+    merged(keys, changes).has(key)
+      == ((any change in changes { change.key == key and change.value })
+        or (keys.has(key) and every change in changes { change.key != key }))
   }
 
-  claim is_ascending(merged(ranks, changes))
+  claim is_ascending(merged(keys, changes))
 
   if not changes.is_empty() {
-    if not ranks.is_empty() and ranks[0] < changes[0].key {
-      merging_makes_changes(ranks[1..], changes)
-    } else if not ranks.is_empty() and ranks[0] == changes[0].key {
-      merging_makes_changes(ranks[1..], changes[1..])
+    if not keys.is_empty() and keys[0] < changes[0].key {
+      merging_makes_changes(keys[1..], changes)
+    } else if not keys.is_empty() and keys[0] == changes[0].key {
+      merging_makes_changes(keys[1..], changes[1..])
     } else {
-      merging_makes_changes(ranks, changes[1..])
+      merging_makes_changes(keys, changes[1..])
     }
   }
 }
 
-fn Ranks.settle(edit self) {
+fn KeySet.settle(edit self) {
   claim @pending.is_empty()
-  claim every rank: Rank { @settled.has(rank) == (old self).has(rank) }
+  claim every key: SortKey { @settled.has(key) == (old self).has(key) }
 
   changes = @pending.iter()
   spec whole = merged(@settled, changes.entries())
@@ -123,38 +123,38 @@ fn Ranks.settle(edit self) {
   @pending.clear()
 }
 
-spec fn comes_after(rank: Rank, last: Rank?) -> Bool {
-  if last is some(it) { it < rank } else { true }
+spec fn comes_after(key: SortKey, last: SortKey?) -> Bool {
+  if last is some(it) { it < key } else { true }
 }
 
-spec fn Ranks.has_first(self, first: [Rank], last: Rank?, count: Int) -> Bool {
+spec fn KeySet.has_first(self, first: [SortKey], last: SortKey?, count: Int) -> Bool {
   first.size <= count
     and is_ascending(first)
-    and (every rank in first { @has(rank) and comes_after(rank, last) })
-    and every rank: Rank {
-      if @has(rank) and comes_after(rank, last) and not first.has(rank) {
-        first.size == count and every earlier in first { earlier < rank }
+    and (every key in first { @has(key) and comes_after(key, last) })
+    and every key: SortKey {
+      if @has(key) and comes_after(key, last) and not first.has(key) {
+        first.size == count and every earlier in first { earlier < key }
       }
     }
 }
 
-// The first ranks that come after `last`, or the first of all if that's none.
-fn Ranks.first_after(self, last: Rank?, count: Int) -> List<Rank> {
+// The first keys that come after `last`, or the first of all if that's none.
+fn KeySet.first_after(self, last: SortKey?, count: Int) -> List<SortKey> {
   proved require count >= 0
 
   claim @has_first(result, last, count)
 
   changes = if last is some(it) { @pending.iter().greater_than(it) } else { @pending.iter() }
-  var next = if last is some(it) { @settled.partition_point(rank => rank <= it) } else { 0 }
+  var next = if last is some(it) { @settled.partition_point(key => key <= it) } else { 0 }
 
   // The loop makes the start of this merge, and stops once it has enough.
   spec whole = merged(@settled[next..], changes.entries())
   proof changes.is_ascending_when_valid()
   proof merging_makes_changes(@settled[next..], changes.entries())
-  prove every rank: Rank { whole.has(rank) == (@has(rank) and comes_after(rank, last)) }
+  prove every key: SortKey { whole.has(key) == (@has(key) and comes_after(key, last)) }
   prove @has_first(whole[..min(count, whole.size)], last, count)
 
-  var found = List<Rank>()
+  var found = List<SortKey>()
   for change in changes {
     invariant found.size <= count and found + merged(@settled[next..], _rest.entries()) == whole
 
@@ -175,63 +175,63 @@ fn Ranks.first_after(self, last: Rank?, count: Int) -> List<Rank> {
   found
 }
 
-spec fn Ranks.is_moved_from(self, was: Ranks, earlier: Row?, row: Row, order: Order) -> Bool {
-  every rank: Rank {
-    @has(rank)
-      == (rank == row.bookmark(order).rank()
-        or (was.has(rank) and not (earlier is some(it) and rank == it.bookmark(order).rank())))
+spec fn KeySet.is_moved_from(self, was: KeySet, earlier: Row?, row: Row, order: Order) -> Bool {
+  every key: SortKey {
+    @has(key)
+      == (key == row.bookmark(order).sort_key()
+        or (was.has(key) and not (earlier is some(it) and key == it.bookmark(order).sort_key())))
   }
 }
 
-fn Ranks.move(edit self, earlier: Row?, row: Row, order: Order) {
-  proved require if earlier is some(was) { @has(was.bookmark(order).rank()) }
+fn KeySet.move(edit self, earlier: Row?, row: Row, order: Order) {
+  proved require if earlier is some(was) { @has(was.bookmark(order).sort_key()) }
 
   claim @is_moved_from(old self, earlier, row, order)
 
-  rank = row.bookmark(order).rank()
+  key = row.bookmark(order).sort_key()
   if earlier is some(was) {
-    old_rank = was.bookmark(order).rank()
-    if old_rank == rank { return }
-    @set(old_rank, is_present: false)
+    old_key = was.bookmark(order).sort_key()
+    if old_key == key { return }
+    @set(old_key, is_present: false)
   }
 
-  @set(rank, is_present: true)
+  @set(key, is_present: true)
 }
 
-// It has each row's rank, and no others.
-spec fn Ranks.is_index_of(self, rows: Map<Padded, Row>, order: Order) -> Bool {
-  every rank: Rank {
-    @has(rank) == (rows.get(rank.2) is some(row) and row.bookmark(order).rank() == rank)
+// It has each row's key, and no others.
+spec fn KeySet.is_index_of(self, rows: Map<Padded, Row>, order: Order) -> Bool {
+  every key: SortKey {
+    @has(key) == (rows.get(key.serial) is some(row) and row.bookmark(order).sort_key() == key)
   }
 }
 
 // Every drive's row, kept in each order, so that a page takes time only for its own rows.
-pub type Ranking { rows: Map<Padded, Row>, by_order: List<Ranks> }
+pub type SortedFleet { rows: Map<Padded, Row>, by_order: List<KeySet> }
   where by_order.size == Order.all.size
-  claim every key: Padded {
-    if @rows.get(key) is some(row) { padded(row.serial) == key }
+  claim every field: Padded {
+    if @rows.get(field) is some(row) { padded(row.serial) == field }
   }
   claim every order: Order { @by_order[Int(order)].is_index_of(@rows, order) }
 
-pub spec fn Ranking.row_of(self, serial: Serial) -> Row? {
+pub spec fn SortedFleet.row_of(self, serial: Serial) -> Row? {
   if @rows.get(padded(serial)) is some(row) { some(row) } else { none }
 }
 
-pub spec fn Ranking.has(self, row: Row) -> Bool { @row_of(row.serial) == some(row) }
+pub spec fn SortedFleet.has(self, row: Row) -> Bool { @row_of(row.serial) == some(row) }
 
-pub spec fn Ranking.size(self) -> Int { @rows.size }
+pub spec fn SortedFleet.size(self) -> Int { @rows.size }
 
 // It's empty, with room for that many drives before it has to grow.
-pub fn Ranking.new(room: Size = 0) -> Ranking {
+pub fn SortedFleet.new(room: Size = 0) -> SortedFleet {
   claim result.size() == 0 and every serial: Serial { result.row_of(serial) is none }
 
   var rows = Map<Padded, Row>()
   rows.reserve(room)
-  Ranking { rows, by_order: Order.all.map(_ => Ranks(room)) }
+  SortedFleet { rows, by_order: Order.all.map(_ => KeySet(room)) }
 }
 
 // Adds a drive's row, in place of any that it had.
-pub fn Ranking.put(edit self, row: Row) {
+pub fn SortedFleet.put(edit self, row: Row) {
   claim @has(row)
   claim every serial: Serial {
     if serial != row.serial { @row_of(serial) == (old self).row_of(serial) }
@@ -258,8 +258,8 @@ pub fn Ranking.put(edit self, row: Row) {
 }
 
 proof fn moving_keeps_index(
-  was: Ranks,
-  now: Ranks,
+  was: KeySet,
+  now: KeySet,
   old_rows: Map<Padded, Row>,
   rows: Map<Padded, Row>,
   earlier: Row?,
@@ -276,15 +276,15 @@ proof fn moving_keeps_index(
   }
 
   require rows.get(padded(row.serial)) is some(found) and found == row
-  require every key: Padded {
-    if key != padded(row.serial) { rows.get(key) == old_rows.get(key) }
+  require every field: Padded {
+    if field != padded(row.serial) { rows.get(field) == old_rows.get(field) }
   }
 
   claim now.is_index_of(rows, order)
 }
 
 // Whether this page has the first drives that come after the bookmark, as many as fit.
-pub spec fn Ranking.gives(
+pub spec fn SortedFleet.gives(
   self,
   page: Page,
   order: Order,
@@ -308,52 +308,60 @@ pub spec fn Ranking.gives(
 }
 
 // The first drives that come after the bookmark, or the first of all if there's none.
-pub fn Ranking.page(self, order: Order, bookmark: Bookmark?, max_rows: Size) -> Page {
+pub fn SortedFleet.page(self, order: Order, bookmark: Bookmark?, max_rows: Size) -> Page {
   claim result.rows.size <= max_rows
   claim @gives(result, order, bookmark, max_rows)
 
-  ahead = @by_order[Int(order)].first_after(bookmark?.rank(), max_rows + 1)
+  ahead = @by_order[Int(order)].first_after(bookmark?.sort_key(), max_rows + 1)
   var rows = List<Row>()
-  for rank in ahead.first_items(max_rows) {
-    rows.push(@rows.get(rank.2) else panic("each rank has a row"))
+  for key in ahead.first_items(max_rows) {
+    rows.push(@rows.get(key.serial) else panic("each key has a row"))
   }
 
   page = Page { drive_count: u64(@rows.size), has_more: ahead.size > max_rows, rows }
-  proof first_ranks_give_page(self, ahead, page, order, bookmark, max_rows)
+  proof first_keys_give_page(self, ahead, page, order, bookmark, max_rows)
   page
 }
 
-// `ahead` is the first ranks that come after the bookmark, up to one more than fit.
-proof fn first_ranks_give_page(
-  ranked: Ranking,
-  ahead: [Rank],
+// `ahead` is the first keys that come after the bookmark, up to one more than fit.
+proof fn first_keys_give_page(
+  fleet: SortedFleet,
+  ahead: [SortKey],
   page: Page,
   order: Order,
   bookmark: Bookmark?,
   max_rows: Size,
 ) {
-  require ranked.by_order[Int(order)].has_first(ahead, bookmark?.rank(), max_rows + 1)
-  require page.drive_count == ranked.size() and page.has_more == (ahead.size > max_rows)
+  require fleet.by_order[Int(order)].has_first(ahead, bookmark?.sort_key(), max_rows + 1)
+  require page.drive_count == fleet.size() and page.has_more == (ahead.size > max_rows)
   require page.rows.size == min(ahead.size, max_rows)
-  require every at, row in page.rows { ranked.has(row) and row.bookmark(order).rank() == ahead[at] }
+  require every at, row in page.rows {
+    fleet.has(row) and row.bookmark(order).sort_key() == ahead[at]
+  }
 
-  claim ranked.gives(page, order, bookmark, max_rows)
+  claim fleet.gives(page, order, bookmark, max_rows)
 
   prove every row: Row {
     row.is_after(bookmark, order)
-      == if bookmark is some(last) { last.rank() < row.bookmark(order).rank() } else { true }
+      == if bookmark is some(last) {
+        last.sort_key() < row.bookmark(order).sort_key()
+      } else {
+        true
+      }
   } by {
-    if bookmark is some(last) { listing.ranks_sort_as_listed(last, row.bookmark(order)) }
+    if bookmark is some(last) { listing.keys_sort_as_listed(last, row.bookmark(order)) }
   }
 
-  prove ranked.by_order[Int(order)].is_index_of(ranked.rows, order)
+  prove fleet.by_order[Int(order)].is_index_of(fleet.rows, order)
   prove are_in_order(page.rows, order)
   prove every row: Row {
-    if ranked.has(row) { ranked.by_order[Int(order)].has(row.bookmark(order).rank()) }
+    if fleet.has(row) {
+      fleet.by_order[Int(order)].has(row.bookmark(order).sort_key())
+    }
   }
 
   prove every row: Row {
-    if ranked.has(row) and row.is_after(bookmark, order) and not page.rows.has(row) {
+    if fleet.has(row) and row.is_after(bookmark, order) and not page.rows.has(row) {
       page.has_more and every listed in page.rows { listed.is_before(row, order) }
     }
   }
