@@ -39,6 +39,11 @@ pub fn only_bytes(bytes_written: u64) -> Counters {
   Counters { bytes_written, erase_cycles: 0, reallocated_blocks: 0 }
 }
 
+// Eight serials that begin alike or are at the ends of the range.
+pub const odd_serials: List<Serial> = [
+  "!", "A", "A!", "AA", "B", "a", "~~~~~~~~~~~~~~~~~~~!", "~~~~~~~~~~~~~~~~~~~~",
+]
+
 // SN-0, SN-1 and so on.
 pub fn numbered_serials(count: Size) -> List<Serial> {
   List.filled_by(count, i => Serial.of("SN-{i}") else panic("that's a serial"))
