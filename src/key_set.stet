@@ -58,6 +58,21 @@ pub fn KeySet.set(edit self, key: SortKey, is_present: Bool) {
   if @pending.size >= @max_pending() { @settle() }
 }
 
+// One step of merging keys with changes, which takes the merge past its next change.
+data Stride {
+  unchanged: Size,  // how many of the keys come before the change
+  passed: Size,     // those, and the key that's changed if it's among the keys
+}
+
+fn stride_to(change: Change, keys: [SortKey]) -> Stride {
+  claim result.unchanged <= result.passed <= keys.size
+  claim every key in keys[..result.unchanged] { key < change.key }
+
+  unchanged = keys.find_where(key => key >= change.key) else keys.size
+  is_among_keys = keys.get(unchanged) == change.key
+  Stride { unchanged, passed: if is_among_keys { unchanged + 1 } else { unchanged } }
+}
+
 fn KeySet.settle(edit self) {
   claim @pending.is_empty()
   claim every key: SortKey { @settled.has(key) == (old self).has(key) }
@@ -75,17 +90,11 @@ fn KeySet.settle(edit self) {
     invariant 0 <= kept and kept + _rest.entries().size <= next <= @settled.size
     invariant @settled[..kept] + merged(@settled[next..], _rest.entries()) == whole
 
-    spec left = [change] + _rest.entries()
-    while next < @settled.size and @settled[next] < change.key {
-      invariant 0 <= kept and kept + left.size <= next <= @settled.size
-      invariant @settled[..kept] + merged(@settled[next..], left) == whole
-
-      @settled[kept] = @settled[next]
-      kept += 1
-      next += 1
-    }
-
-    if @settled.get(next) == change.key { next += 1 }
+    stride = stride_to(change, @settled[next..])
+    proof merging_keeps_start(@settled[next..], [change] + _rest.entries(), stride.unchanged)
+    @settled.copy_items(next, kept, stride.unchanged)
+    kept += stride.unchanged
+    next += stride.passed
     if change.value {
       @settled[kept] = change.key
       kept += 1
@@ -116,16 +125,13 @@ pub fn KeySet.first_after(self, last: SortKey?, count: Int) -> List<SortKey> {
   for change in changes {
     invariant found.size <= count and found + merged(@settled[next..], _rest.entries()) == whole
 
-    spec left = [change] + _rest.entries()
-    while found.size < count and next < @settled.size and @settled[next] < change.key {
-      invariant found.size <= count and found + merged(@settled[next..], left) == whole
-
-      found.push(@settled[next])
-      next += 1
-    }
-
+    ahead = @settled[next..].first_items(count - found.size)
+    stride = stride_to(change, ahead)
+    proof merging_keeps_start(@settled[next..], [change] + _rest.entries(), stride.unchanged)
+    found.extend(ahead[..stride.unchanged])
     if found.size == count { return found }
-    if @settled.get(next) == change.key { next += 1 }
+
+    next += stride.passed
     if change.value { found.push(change.key) }
   }
 

@@ -41,3 +41,14 @@ proof fn merging_makes_changes(keys: [SortKey], changes: [Change]) {
     }
   }
 }
+
+// The keys that come before the first change stay as they are.
+proof fn merging_keeps_start(keys: [SortKey], changes: [Change], count: Int) {
+  require not changes.is_empty() and 0 <= count <= keys.size
+  require every key in keys[..count] { key < changes[0].key }
+  decreases count
+
+  claim merged(keys, changes) == keys[..count] + merged(keys[count..], changes)
+
+  if count > 0 { merging_keeps_start(keys[1..], changes, count - 1) }
+}
