@@ -10,7 +10,8 @@ import tasks
 import server/rules
 import server/saved_state
 import ./drives { Outcome, Received, Report }
-import ./state { FleetCache, State, database }
+import ./fleet_cache { FleetCache }
+import ./state { State, database }
 import ./warnings { Warnings }
 import ./wire
 

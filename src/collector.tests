@@ -8,7 +8,7 @@ import ./fleet { Member, Step, is_at_most, play, serial_of }
 import ./samples {
   counters, list_query_bytes, morning, numbered_serials, query_bytes, reading, report_bytes, total,
 }
-import ./state { FleetCache, State }
+import ./state { State }
 
 // The highest totals that the table has had so far, for each Member.
 type Peaks { totals: List<Lifetime> = Member.all.map(_ => total(0)) }
@@ -328,7 +328,7 @@ fn save_reports(serials: [Serial], sent: drives.Reading) {
   _ = database.change(rules.no_caller(), (state, _) => state.merge_all(reports, 100_000))
 }
 
-test "a cache catches up with the saved table, however many edits it has missed" {
+test "the fleet's cache catches up with the saved table, however many edits it has missed" {
   serials = numbered_serials(each(1, max_batch_size, 3 * state.remembered_edits)).sorted()
   with saved_state.Store = database.open_in("data") {
     save_reports(["SN-0", "idle"], reading(7, 1, 10))

@@ -10,9 +10,10 @@ import system
 import u128 { U128 }
 import server/saved_state
 import ./collector
+import ./fleet_cache { FleetCache }
 import ./list_command
 import ./listing { Order }
-import ./state { FleetCache, database }
+import ./state { database }
 
 // The collector sends nothing but answers to queries, and only reports change the table.
 claim never uses network except [

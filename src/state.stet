@@ -5,8 +5,6 @@ import siphash
 import server/saved_state
 import server/store
 import ./drives { Counters, Drive, Outcome, Received, Report, Serial }
-import ./listing { Bookmark, Order, Page, Row }
-import ./sorted_fleet { SortedFleet }
 
 type Secret = [u8; 16]
 
@@ -96,38 +94,20 @@ pub fn State.epochs(self, serial: Serial) -> List<Counters> uses nothing {
   drive.epochs()
 }
 
-// The saved drives in a listing's orders, as of some position in the table's history. The store's
-// own indexes would be simpler, but they make reports take three times as long.
-pub type FleetCache { fleet: SortedFleet, position: Int }
+pub fn State.drive_count(self) -> Size { @drives.size() }
 
-pub fn FleetCache.new(saved: State) -> FleetCache {
-  var fleet = SortedFleet(saved.drives.size())
-  for row in saved.drives.all() { fleet.put(Row(row.key().1, row.value())) }
-
-  FleetCache { fleet: fleet, position: saved.drives.watch_position() }
+pub fn State.each_drive(self, visit: fn(Serial, Drive)) {
+  for row in @drives.all() { visit(row.key().1, row.value()) }
 }
 
-// This goes by the table's own history, and not by the outcomes of reports, since a write that's
-// reported as failed may be saved after all.
-pub fn FleetCache.catch_up(edit self, saved: State) {
-  is_caught_up = saved.drives.edits_since(@position, (place, drive) => {
-    @fleet.put(Row(place.1, drive else panic("no drive is ever dropped")))
+// How far the table's history of saved edits has come.
+pub fn State.position(self) -> Int { @drives.watch_position() }
+
+// Visits the drive that each edit saved, in order. Returns false if some of them are forgotten.
+pub fn State.each_edit_since(self, position: Int, visit: fn(Serial, Drive)) -> Bool {
+  @drives.edits_since(position, (place, drive) => {
+    visit(place.1, drive else panic("no drive is ever dropped"))
   })
-
-  if is_caught_up { @position = saved.drives.watch_position() } else { self = FleetCache(saved) }
-}
-
-pub fn FleetCache.page(
-  edit self,
-  saved: State,
-  order: Order,
-  bookmark: Bookmark?,
-  max_rows: Size,
-) -> Page {
-  claim result.rows.size <= max_rows and @fleet.gives(result, order, bookmark, max_rows)
-
-  @catch_up(saved)
-  @fleet.page(order, bookmark, max_rows)
 }
 
 // Every drive is still there, with no total lower and no closed epoch changed.
