@@ -205,7 +205,7 @@ fn log_outcome(outcome: Outcome, report: Report, sender: net.Peer, edit allowanc
       ("epoch", "{number}"),
       from_field(sender),
     ])
-    :refused(reason) => {
+    :rejected(reason) => {
       edit warnings = if reason is :sequence_far_behind {
         allowances.far_behind
       } else {

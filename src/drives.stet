@@ -32,19 +32,22 @@ pub type Drive {
 
   // It was rebuilt when there was no room for another epoch. Without this mark, its later readings
   // would pass for the last epoch's as soon as their power-on count caught up.
-  pub readonly is_past_last_epoch: Bool = false,
+  pub readonly is_shut_out: Bool = false,
 
   // When `newest` arrived. It's none if that was before times were saved.
   pub readonly last_report: Moment? = none,
 }
   where closed_epochs.size < max_epochs
-    and (not is_past_last_epoch or closed_epochs.size + 1 == max_epochs)
+    and (not is_shut_out or closed_epochs.size + 1 == max_epochs)
 
-pub Drive is store.Row, Equal
+pub Drive is Equal
 
-pub type Refusal = too_many_epochs | too_many_drives | sequence_far_behind
+// Existing data folders have the mark under this name.
+pub Drive is store.Row { is_shut_out as "is_past_last_epoch" }
 
-pub type Outcome = first_seen | updated | stale | opened_epoch(Int) | refused(Refusal)
+pub type Rejection = too_many_epochs | too_many_drives | sequence_far_behind
+
+pub type Outcome = first_seen | updated | stale | opened_epoch(Int) | rejected(Rejection)
 
 pub spec fn Outcome.is_accepted(self) -> Bool { self is :first_seen | :updated | :opened_epoch(_) }
 
@@ -114,17 +117,17 @@ pub fn Drive.merge(edit self, reading: Reading, arrived: Moment) -> Outcome {
   // Whatever the reading says, no total falls and no closed epoch changes.
   claim @has_worn_from(before) and @keeps_closed_epochs_of(before)
 
-  // A reading that isn't newer is stale, or is refused if it's less than half as far along.
-  claim (result is :stale | :refused(:sequence_far_behind)) == not is_newer
-  claim (result is :refused(:sequence_far_behind))
+  // A reading that isn't newer is stale, or is rejected if it's less than half as far along.
+  claim (result is :stale | :rejected(:sequence_far_behind)) == not is_newer
+  claim (result is :rejected(:sequence_far_behind))
     == (2 * reading.sequence < before.newest.sequence)
 
-  // Either way it changes nothing, and any other refused reading only marks the drive.
+  // Either way it changes nothing, and any other rejected reading only marks the drive.
   claim match result {
-    :stale | :refused(:sequence_far_behind) => self == before
-    :refused(reason) => reason is :too_many_epochs
-      and self == Drive { ..before, is_past_last_epoch: true }
-    :updated | :opened_epoch(_) => @newest == reading and not @is_past_last_epoch
+    :stale | :rejected(:sequence_far_behind) => self == before
+    :rejected(reason) => reason is :too_many_epochs
+      and self == Drive { ..before, is_shut_out: true }
+    :updated | :opened_epoch(_) => @newest == reading and not @is_shut_out
     :first_seen => false
   }
 
@@ -132,15 +135,15 @@ pub fn Drive.merge(edit self, reading: Reading, arrived: Moment) -> Outcome {
   claim @last_report == if result.is_accepted() { some(arrived) } else { before.last_report }
 
   // Only a drive that has used all of its epochs is shut out, and then nothing changes it again.
-  claim if result is :refused(:too_many_epochs) { before.epochs().size == max_epochs }
-  claim if before.is_past_last_epoch { self == before }
+  claim if result is :rejected(:too_many_epochs) { before.epochs().size == max_epochs }
+  claim if before.is_shut_out { self == before }
 
   // A newer reading that shows a rebuild closes the open epoch, if there's room for another.
   claim if is_newer and not has_gone_on {
     if before.epochs().size < max_epochs {
       result is :opened_epoch(_)
     } else {
-      result is :refused(:too_many_epochs)
+      result is :rejected(:too_many_epochs)
     }
   }
 
@@ -152,7 +155,7 @@ pub fn Drive.merge(edit self, reading: Reading, arrived: Moment) -> Outcome {
 
   // A small slip in a counter never counts a drive's wear twice, or shuts the drive out.
   claim if has_gone_on {
-    @closed_epochs == before.closed_epochs and @is_past_last_epoch == before.is_past_last_epoch
+    @closed_epochs == before.closed_epochs and @is_shut_out == before.is_shut_out
   }
 
   // A rebuilt drive never looks idle behind an old total that's more than twice its own.
@@ -161,20 +164,22 @@ pub fn Drive.merge(edit self, reading: Reading, arrived: Moment) -> Outcome {
   }
 
   // Any newer reading that shows no rebuild goes into the open epoch.
-  claim (result is :updated) == (is_newer and not before.is_past_last_epoch and has_gone_on)
+  claim (result is :updated) == (is_newer and not before.is_shut_out and has_gone_on)
   claim if result is :updated {
     @closed_epochs == before.closed_epochs
       and @open_epoch == highest(before.open_epoch, reading.counters)
   }
 
   // A sequence that started over, or a forged number, can silence a drive for good.
-  if is_less_than_half(reading.sequence, @newest.sequence) { return :refused(:sequence_far_behind) }
+  if is_less_than_half(reading.sequence, @newest.sequence) {
+    return :rejected(:sequence_far_behind)
+  }
 
   // Counters are running totals, so a duplicate or a late reading has nothing to add. This comes
   // before the test for a rebuild, which a late reading's lower counters would pass.
   if reading.sequence <= @newest.sequence { return :stale }
 
-  if not @is_past_last_epoch and not @was_rebuilt_before(reading) {
+  if not @is_shut_out and not @was_rebuilt_before(reading) {
     @open_epoch = highest(@open_epoch, reading.counters)
     @newest = reading
     @last_report = arrived
@@ -182,8 +187,8 @@ pub fn Drive.merge(edit self, reading: Reading, arrived: Moment) -> Outcome {
   }
 
   if @closed_epochs.size + 1 == max_epochs {
-    @is_past_last_epoch = true
-    return :refused(:too_many_epochs)
+    @is_shut_out = true
+    return :rejected(:too_many_epochs)
   }
 
   @closed_epochs.push(@open_epoch)
@@ -260,8 +265,7 @@ pub fn slips_open_no_epoch(take drive: Drive, readings: [Reading], times: [Momen
     _ = drive.merge(reading, times[at])
   }
 
-  drive.closed_epochs == before.closed_epochs
-    and drive.is_past_last_epoch == before.is_past_last_epoch
+  drive.closed_epochs == before.closed_epochs and drive.is_shut_out == before.is_shut_out
 }
 
 // Two readings from soon after a rebuild give one new epoch, whatever their power-on counts have
@@ -296,7 +300,7 @@ pub fn repeat_changes_nothing(
 
   _ = drive.merge(reading, arrived)
   for (other, other_arrived) in between {
-    invariant drive.newest.sequence >= reading.sequence or drive.is_past_last_epoch
+    invariant drive.newest.sequence >= reading.sequence or drive.is_shut_out
 
     _ = drive.merge(other, other_arrived)
   }

@@ -10,7 +10,7 @@ test "a duplicate or a late reading changes nothing, whatever it says" {
   before = Drive(reading(5, 7, 10), morning)
   var drive = copy before
   sequence: u64 = each(0, 3, 4, 6, 7)
-  outcome: Outcome = if sequence <= 3 { :refused(:sequence_far_behind) } else { :stale }
+  outcome: Outcome = if sequence <= 3 { :rejected(:sequence_far_behind) } else { :stale }
   expect drive.merge(reading(each(1, 5, 9), sequence, each(1, 10, 99)), morning + 1h) == outcome
   expect drive == before
 }
@@ -72,7 +72,7 @@ test "a late reading from a closed epoch changes neither epoch" {
   expect drive.epochs() == [counters(10), counters(2)]
 }
 
-test "the largest counters add up exactly in the most epochs, and one more rebuild is refused" {
+test "the largest counters add up exactly in the most epochs, and one more rebuild is rejected" {
   most = u64.max_value()
   worn = Counters { bytes_written: most, erase_cycles: most, reallocated_blocks: most }
   var drive = Drive(Reading { sequence: 1, power_ons: 200, counters: worn }, morning)
@@ -83,15 +83,15 @@ test "the largest counters add up exactly in the most epochs, and one more rebui
 
   expect lifetime(drive.epochs()).bytes_written == i128(most) * 100
   before = copy drive
-  expect drive.merge(reading(1, 101, 0), morning + 1h) is :refused(:too_many_epochs)
-  expect drive == Drive { ..before, is_past_last_epoch: true }
+  expect drive.merge(reading(1, 101, 0), morning + 1h) is :rejected(:too_many_epochs)
+  expect drive == Drive { ..before, is_shut_out: true }
 
   // The rebuilt drive's readings stay out, even once they look like the last epoch's.
   caught_up = Reading { sequence: 102, power_ons: each(100, 101), counters: worn }
-  expect drive.merge(caught_up, morning + 2h) is :refused(:too_many_epochs)
+  expect drive.merge(caught_up, morning + 2h) is :rejected(:too_many_epochs)
 
   // Its highest accepted sequence number is still 100.
   expect drive.merge(reading(1, 50, 0), morning) is :stale
-  expect drive.merge(reading(1, 49, 0), morning) is :refused(:sequence_far_behind)
-  expect drive == Drive { ..before, is_past_last_epoch: true }
+  expect drive.merge(reading(1, 49, 0), morning) is :rejected(:sequence_far_behind)
+  expect drive == Drive { ..before, is_shut_out: true }
 }

@@ -45,7 +45,7 @@ pub fn queries_never_go_back(
 }
 
 // A report that arrives again leaves the table exactly as it was, at any time and even with others
-// in between. That includes a drive's first report, and one that was refused.
+// in between. That includes a drive's first report, and one that was rejected.
 pub fn repeat_leaves_table_alone(
   edit state: State,
   report: Report,

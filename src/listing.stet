@@ -63,7 +63,7 @@ pub fn Row.new(serial: Serial, drive: Drive) -> Row {
     and result.lifetime.erase_cycles == shown.sum(epoch => epoch.erase_cycles)
     and result.lifetime.reallocated_blocks == shown.sum(epoch => epoch.reallocated_blocks)
   claim result.serial == serial
-    and result.is_shut_out == drive.is_past_last_epoch
+    and result.is_shut_out == drive.is_shut_out
     and result.sequence == drive.newest.sequence
 
   // The time is rounded down, and there's none only if the drive has none that a row can show.
@@ -81,7 +81,7 @@ pub fn Row.new(serial: Serial, drive: Drive) -> Row {
   Row {
     serial,
     epoch_count: u16(epochs.size),
-    is_shut_out: drive.is_past_last_epoch,
+    is_shut_out: drive.is_shut_out,
     sequence: drive.newest.sequence,
     lifetime: drives.lifetime(epochs),
     last_report: if drive.last_report is some(arrived) {

@@ -124,7 +124,7 @@ spec fn State.follows(self, before: State) -> Bool {
 // The table has a reading as new as this report's, or has turned its drive away for good.
 spec fn State.has_dealt_with(self, report: Report, max_drives: Size) -> Bool {
   drive = @drive_of(report.serial) else return @is_full(max_drives)
-  drive.newest.sequence >= report.reading.sequence or drive.is_past_last_epoch
+  drive.newest.sequence >= report.reading.sequence or drive.is_shut_out
 }
 
 // A query for the report's serial lists an epoch with all of the report's wear.
@@ -149,7 +149,7 @@ fn State.merge(edit self, report: Report, arrived: Moment, max_drives: Size) -> 
   // A new drive is taken in if there's room, and only then.
   claim if before.is_valid() and before.drive_of(report.serial) is none {
     if before.is_full(max_drives) {
-      result is :refused(:too_many_drives)
+      result is :rejected(:too_many_drives)
     } else {
       result is :first_seen and @drive_of(report.serial) == some(Drive(report.reading, arrived))
     }
@@ -165,7 +165,7 @@ fn State.merge(edit self, report: Report, arrived: Moment, max_drives: Size) -> 
     if place.1 != report.serial { @drives.row(place) == (old @drives).row(place) }
   }
 
-  claim if result is :stale | :refused(:too_many_drives | :sequence_far_behind) {
+  claim if result is :stale | :rejected(:too_many_drives | :sequence_far_behind) {
     identical(self, old self)
   }
 
@@ -182,17 +182,17 @@ fn State.merge(edit self, report: Report, arrived: Moment, max_drives: Size) -> 
   secret = @secret else new_secret()
   place = place_of(secret, report.serial)
   var drive = @drives.get(place) else {
-    if @drives.size() >= max_drives { return :refused(:too_many_drives) }
+    if @drives.size() >= max_drives { return :rejected(:too_many_drives) }
     @secret = secret
     @drives.insert(place, Drive(report.reading, arrived))
     return :first_seen
   }
 
-  // A flood of stale or refused reports mustn't cost a write each.
-  was_past_last_epoch = drive.is_past_last_epoch
+  // A flood of stale or rejected reports mustn't cost a write each.
+  was_shut_out = drive.is_shut_out
   outcome = drive.merge(report.reading, arrived)
-  was_late = outcome is :stale | :refused(:sequence_far_behind)
-  if not was_late and not was_past_last_epoch { @drives.put(place, drive) }
+  was_late = outcome is :stale | :rejected(:sequence_far_behind)
+  if not was_late and not was_shut_out { @drives.put(place, drive) }
   outcome
 }
 

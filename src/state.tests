@@ -151,7 +151,7 @@ test "replaying every report leaves the table exactly as it was" (steps: Steps) 
       it.serial == replayed.serial and it.reading.sequence > 2 * replayed.reading.sequence
     })
 
-    expect outcome == if is_far_behind { :refused(:sequence_far_behind) } else { :stale }
+    expect outcome == if is_far_behind { :rejected(:sequence_far_behind) } else { :stale }
   }
 
   expect state.drives.all().to_list() == before.drives.all().to_list()
@@ -163,7 +163,7 @@ test "a first report counts once, whether there's room for its drive or not" {
   var state = State {}
   outcomes = state.merge_all([report, report], max_drives)
   if max_drives == 0 {
-    expect outcomes == [:refused(:too_many_drives), :refused(:too_many_drives)]
+    expect outcomes == [:rejected(:too_many_drives), :rejected(:too_many_drives)]
     expect state.epochs("a").is_empty() and state.secret is none
   } else {
     expect outcomes == [:first_seen, :stale] and state.epochs("a") == [counters(10)]
