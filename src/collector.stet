@@ -9,7 +9,7 @@ import queue
 import tasks
 import server/rules
 import server/saved_state
-import ./drives { Outcome, Received, Report }
+import ./drives { Outcome, Received, Rejection, Report }
 import ./fleet_cache { FleetCache }
 import ./state { State, database }
 import ./warnings { Warnings }
@@ -205,20 +205,23 @@ fn log_outcome(outcome: Outcome, report: Report, sender: net.Peer, edit allowanc
       ("epoch", "{number}"),
       from_field(sender),
     ])
-    :rejected(reason) => {
-      edit warnings = if reason is :sequence_far_behind {
-        allowances.far_behind
-      } else {
-        allowances.others
-      }
-
-      warnings.log("rejected a report", [
-        ("reason", "{reason.name}"),
-        ("serial", "{report.serial}"),
-        from_field(sender),
-      ])
-    }
+    :newly_shut_out => log_rejection(:too_many_epochs, report, sender, edit allowances)
+    :rejected(reason) => log_rejection(reason, report, sender, edit allowances)
   }
+}
+
+fn log_rejection(reason: Rejection, report: Report, sender: net.Peer, edit allowances: Allowances) {
+  edit warnings = if reason is :sequence_far_behind {
+    allowances.far_behind
+  } else {
+    allowances.others
+  }
+
+  warnings.log("rejected a report", [
+    ("reason", "{reason.name}"),
+    ("serial", "{report.serial}"),
+    from_field(sender),
+  ])
 }
 
 fn from_field(sender: net.Peer) -> (LogLine, LogLine) {

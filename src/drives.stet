@@ -47,9 +47,22 @@ pub Drive is store.Row { is_shut_out as "is_past_last_epoch" }
 
 pub type Rejection = too_many_epochs | too_many_drives | sequence_far_behind
 
-pub type Outcome = first_seen | updated | stale | opened_epoch(Int) | rejected(Rejection)
+pub type Outcome =
+  | first_seen
+  | updated
+  | opened_epoch(Int)
+  | stale
+  | rejected(Rejection)
+  | newly_shut_out  // It's rejected for too many epochs, and is the one that marks its drive.
 
 pub spec fn Outcome.is_accepted(self) -> Bool { self is :first_seen | :updated | :opened_epoch(_) }
+
+pub fn Outcome.changes_drive(self) -> Bool {
+  match self {
+    :first_seen | :updated | :opened_epoch(_) | :newly_shut_out => true
+    :stale | :rejected(_) => false
+  }
+}
 
 // The harm that must never happen, in terms of the epochs that two queries show, oldest first.
 pub spec fn no_total_fell(earlier: [Counters], later: [Counters]) -> Bool {
@@ -122,11 +135,12 @@ pub fn Drive.merge(edit self, reading: Reading, arrived: Moment) -> Outcome {
   claim (result is :rejected(:sequence_far_behind))
     == (2 * reading.sequence < before.newest.sequence)
 
-  // Either way it changes nothing, and any other rejected reading only marks the drive.
+  // The outcome says whether the drive has changed. Shutting it out only marks it.
+  claim result.changes_drive() == (self != before)
   claim match result {
     :stale | :rejected(:sequence_far_behind) => self == before
-    :rejected(reason) => reason is :too_many_epochs
-      and self == Drive { ..before, is_shut_out: true }
+    :rejected(reason) => reason is :too_many_epochs and before.is_shut_out and self == before
+    :newly_shut_out => self == Drive { ..before, is_shut_out: true }
     :updated | :opened_epoch(_) => @newest == reading and not @is_shut_out
     :first_seen => false
   }
@@ -135,7 +149,10 @@ pub fn Drive.merge(edit self, reading: Reading, arrived: Moment) -> Outcome {
   claim @last_report == if result.is_accepted() { some(arrived) } else { before.last_report }
 
   // Only a drive that has used all of its epochs is shut out, and then nothing changes it again.
-  claim if result is :rejected(:too_many_epochs) { before.epochs().size == max_epochs }
+  claim if result is :newly_shut_out | :rejected(:too_many_epochs) {
+    before.epochs().size == max_epochs
+  }
+
   claim if before.is_shut_out { self == before }
 
   // A newer reading that shows a rebuild closes the open epoch, if there's room for another.
@@ -143,7 +160,7 @@ pub fn Drive.merge(edit self, reading: Reading, arrived: Moment) -> Outcome {
     if before.epochs().size < max_epochs {
       result is :opened_epoch(_)
     } else {
-      result is :rejected(:too_many_epochs)
+      result is :newly_shut_out | :rejected(:too_many_epochs)
     }
   }
 
@@ -179,23 +196,24 @@ pub fn Drive.merge(edit self, reading: Reading, arrived: Moment) -> Outcome {
   // before the test for a rebuild, which a late reading's lower counters would pass.
   if reading.sequence <= @newest.sequence { return :stale }
 
-  if not @is_shut_out and not @was_rebuilt_before(reading) {
-    @open_epoch = highest(@open_epoch, reading.counters)
-    @newest = reading
-    @last_report = arrived
-    return :updated
-  }
+  if @is_shut_out { return :rejected(:too_many_epochs) }
 
-  if @closed_epochs.size + 1 == max_epochs {
+  was_rebuilt = @was_rebuilt_before(reading)
+  if was_rebuilt and @closed_epochs.size + 1 == max_epochs {
     @is_shut_out = true
-    return :rejected(:too_many_epochs)
+    return :newly_shut_out
   }
 
-  @closed_epochs.push(@open_epoch)
-  @open_epoch = reading.counters
   @newest = reading
   @last_report = arrived
-  :opened_epoch(@closed_epochs.size + 1)
+  if was_rebuilt {
+    @closed_epochs.push(@open_epoch)
+    @open_epoch = reading.counters
+    :opened_epoch(@closed_epochs.size + 1)
+  } else {
+    @open_epoch = highest(@open_epoch, reading.counters)
+    :updated
+  }
 }
 
 // What `merge` makes of a copy, for claims, which can't call a function that edits.

@@ -83,7 +83,7 @@ test "the largest counters add up exactly in the most epochs, and one more rebui
 
   expect lifetime(drive.epochs()).bytes_written == i128(most) * 100
   before = copy drive
-  expect drive.merge(reading(1, 101, 0), morning + 1h) is :rejected(:too_many_epochs)
+  expect drive.merge(reading(1, 101, 0), morning + 1h) is :newly_shut_out
   expect drive == Drive { ..before, is_shut_out: true }
 
   // The rebuilt drive's readings stay out, even once they look like the last epoch's.

@@ -165,10 +165,7 @@ fn State.merge(edit self, report: Report, arrived: Moment, max_drives: Size) -> 
     if place.1 != report.serial { @drives.row(place) == (old @drives).row(place) }
   }
 
-  claim if result is :stale | :rejected(:too_many_drives | :sequence_far_behind) {
-    identical(self, old self)
-  }
-
+  claim if result is :stale | :rejected(_) { identical(self, old self) }
   claim if before.is_valid() and before.has_dealt_with(report, max_drives) {
     identical(self, before) and not result.is_accepted()
   }
@@ -189,10 +186,8 @@ fn State.merge(edit self, report: Report, arrived: Moment, max_drives: Size) -> 
   }
 
   // A flood of stale or rejected reports mustn't cost a write each.
-  was_shut_out = drive.is_shut_out
   outcome = drive.merge(report.reading, arrived)
-  was_late = outcome is :stale | :rejected(:sequence_far_behind)
-  if not was_late and not was_shut_out { @drives.put(place, drive) }
+  if outcome.changes_drive() { @drives.put(place, drive) }
   outcome
 }
 
