@@ -1,6 +1,8 @@
 // One drive's wear, and the rules for merging a reading into it.
 must not panic
 
+part drive_guarantees
+
 import server/store
 
 pub const max_serial_size = 20
@@ -216,13 +218,6 @@ pub fn Drive.merge(edit self, reading: Reading, arrived: Moment) -> Outcome {
   }
 }
 
-// What `merge` makes of a copy, for claims, which can't call a function that edits.
-pub fn Drive.merged(self, reading: Reading, arrived: Moment) -> (Drive, Outcome) {
-  var drive = copy self
-  outcome = drive.merge(reading, arrived)
-  (drive, outcome)
-}
-
 // A rebuilt drive's power-on count may have caught up by the time that a reading arrives, and then
 // its bytes written give it away. A smaller fall in those means that it lost its last few writes.
 fn Drive.was_rebuilt_before(self, reading: Reading) -> Bool {
@@ -251,97 +246,3 @@ fn highest(a: Counters, b: Counters) -> Counters {
     reallocated_blocks: max(a.reallocated_blocks, b.reallocated_blocks),
   }
 }
-
-// However often a drive's counters slip, and however its readings are delayed, repeated or lost, it
-// stays in its epoch and is never shut out, as long as each reading goes on from those before it.
-pub fn slips_open_no_epoch(take drive: Drive, readings: [Reading], times: [Moment]) -> Bool {
-  proved require times.size == readings.size
-  proved require every later in readings {
-    if later.sequence > drive.newest.sequence {
-      later.goes_on_from(drive.newest.power_ons, drive.open_epoch.bytes_written)
-    }
-  }
-
-  proved require every earlier in readings {
-    every later in readings {
-      if later.sequence > earlier.sequence {
-        later.goes_on_from(earlier.power_ons, earlier.counters.bytes_written)
-      }
-    }
-  }
-
-  claim result
-
-  before = copy drive
-  for at, reading in readings {
-    invariant every later in readings {
-      if later.sequence > drive.newest.sequence {
-        later.goes_on_from(drive.newest.power_ons, drive.open_epoch.bytes_written)
-      }
-    }
-
-    _ = drive.merge(reading, times[at])
-  }
-
-  drive.closed_epochs == before.closed_epochs and drive.is_shut_out == before.is_shut_out
-}
-
-// Two readings from soon after a rebuild give one new epoch, whatever their power-on counts have
-// reached, and whether the first comes before the second, after it or never.
-pub proof fn rebuild_is_found_in_any_order(
-  drive: Drive,
-  first: Reading,
-  second: Reading,
-  sooner: Moment,
-  later: Moment,
-) {
-  require drive.epochs().size < max_epochs
-  require drive.newest.sequence < first.sequence < second.sequence
-  require second.power_ons >= first.power_ons and second.counters.is_at_least(first.counters)
-  require 2 * second.counters.bytes_written < drive.open_epoch.bytes_written
-
-  spec epochs = drive.epochs() + [second.counters]
-  claim drive.merged(first, sooner).0.merged(second, later).0.epochs() == epochs
-  claim drive.merged(second, sooner).0.merged(first, later).0.epochs() == epochs
-  claim drive.merged(second, later).0.epochs() == epochs
-}
-
-// Merging a reading again changes nothing, at any time and with any others merged in between.
-pub fn repeat_changes_nothing(
-  take drive: Drive,
-  reading: Reading,
-  arrived: Moment,
-  between: [(Reading, Moment)],
-  arrived_again: Moment,
-) -> Bool {
-  claim result
-
-  _ = drive.merge(reading, arrived)
-  for (other, other_arrived) in between {
-    invariant drive.newest.sequence >= reading.sequence or drive.is_shut_out
-
-    _ = drive.merge(other, other_arrived)
-  }
-
-  before = copy drive
-  _ = drive.merge(reading, arrived_again)
-  drive == before
-}
-
-// Drives that differ only in their times stay that way, and give a reading the same outcome,
-// whenever it reaches each of them.
-pub proof fn time_plays_no_part(
-  one: Drive,
-  other: Drive,
-  reading: Reading,
-  arrived: Moment,
-  other_arrived: Moment,
-) {
-  require one.without_time() == other.without_time()
-
-  spec merged = one.merged(reading, arrived)
-  spec other_merged = other.merged(reading, other_arrived)
-  claim merged.0.without_time() == other_merged.0.without_time() and merged.1 == other_merged.1
-}
-
-spec fn Drive.without_time(self) -> Drive { Drive { ..self, last_report: none } }
