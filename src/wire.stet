@@ -68,7 +68,8 @@ spec fn has_counters_at(bytes: [u8], at: Int, counters: Counters) -> Bool {
     and bytes.be64(at + 16) == some(counters.reallocated_blocks)
 }
 
-// Whether each of the request's fields is what the datagram has at its offset.
+// Whether each of the request's fields is what the datagram has at its offset. A query's size,
+// which its reply is held to, is that of the datagram that really arrived.
 pub spec fn is_read_from(request: Request, bytes: [u8]) -> Bool {
   is_well_formed(bytes) and match request {
     :report(report) => bytes[5] == 1
@@ -88,10 +89,6 @@ pub spec fn is_read_from(request: Request, bytes: [u8]) -> Bool {
 pub fn parse(bytes: [u8]) -> Request fails Malformed {
   claim succeeds == is_well_formed(bytes)
   claim if succeeds { is_read_from(result, bytes) }
-
-  // A reply is held to the size of the datagram that really arrived.
-  claim if succeeds and result is :query(query) { query.size == bytes.size }
-  claim if succeeds and result is :list(query) { query.size == bytes.size }
 
   if bytes.size < header_size { fail :wrong_size }
   if not bytes.starts_with(magic) { fail :wrong_magic }
