@@ -12,6 +12,20 @@ pub const max_epochs = 100
 
 pub type Serial = Text where 1 <= it.size <= max_serial_size and it.bytes.all(c => c is '!'..='~')
 
+// A serial and then zeros, as a datagram has it. It sorts as the serial does, and a search needn't
+// follow a pointer.
+pub type Padded = [u8; max_serial_size]
+
+pub fn padded(serial: Serial) -> Padded {
+  claim result[..serial.size] == serial.bytes
+  claim every at in serial.size..max_serial_size { result[at] == 0 }
+
+  var field: Padded = [0; max_serial_size]
+  for at, byte in serial.bytes { field[at] = byte }
+
+  field
+}
+
 // A drive's running totals since it was built or last rebuilt.
 pub data Counters { bytes_written: u64, erase_cycles: u64, reallocated_blocks: u64 }
 

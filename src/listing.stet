@@ -2,7 +2,7 @@
 must not panic
 
 import u128 { U128 }
-import ./drives { Drive, Lifetime, Serial, max_serial_size }
+import ./drives { Drive, Lifetime, Padded, Serial, padded }
 
 // By serial, or by a lifetime total, highest first and with ties by serial.
 pub type Order = serial | bytes | erases | blocks
@@ -107,19 +107,6 @@ pub fn Row.bookmark(self, order: Order) -> Bookmark {
   claim result.serial == @serial and result.amount() == @amount(order)
 
   Bookmark { serial: @serial, total: @total(order) }
-}
-
-// A serial and then zeros. It sorts as the serial does, and a search needn't follow a pointer.
-pub type Padded = [u8; max_serial_size]
-
-pub fn padded(serial: Serial) -> Padded {
-  claim result[..serial.size] == serial.bytes
-  claim every at in serial.size..max_serial_size { result[at] == 0 }
-
-  var field: Padded = [0; max_serial_size]
-  for at, byte in serial.bytes { field[at] = byte }
-
-  field
 }
 
 // A bookmark in a form that `<` sorts as a listing does. Its total is subtracted from the largest

@@ -3,9 +3,9 @@ must only panic explicitly
 
 part sorted_fleet_proofs, walks
 
-import ./drives { Serial }
+import ./drives { Padded, Serial, padded }
 import ./key_set { KeySet }
-import ./listing { Bookmark, Order, Padded, Page, Row, SortKey, are_in_order, padded }
+import ./listing { Bookmark, Order, Page, Row, SortKey, are_in_order }
 
 // Every drive's row, kept in each order, so that a page takes time only for its own rows.
 pub type SortedFleet { rows: Map<Padded, Row>, by_order: List<KeySet> }

@@ -4,7 +4,7 @@ must not panic
 part wire_lists
 
 import u128 { U128 }
-import ./drives { Counters, Lifetime, Reading, Report, Serial, max_serial_size }
+import ./drives { Counters, Lifetime, Padded, Reading, Report, Serial, max_serial_size, padded }
 import ./listing { Bookmark, Order, Page, ReportTime, Row }
 
 const magic = "WEAR"
@@ -170,8 +170,7 @@ pub fn reply(query: Query, epochs: [Counters]) -> List<u8> {
   claim result.size == 82 + 24 * listed
   claim every i in 0..listed { has_counters_at(result, 82 + 24 * i, epochs[query.skip + i]) }
 
-  var bytes = concat([magic, [version, reply_kind], query.serial])
-  bytes.grow_to(header_size, 0)
+  var bytes = header(reply_kind, padded(query.serial))
   bytes.put_be32(query.id)
   bytes.put_be16(query.skip)
   bytes.put_be16(u16(epochs.size))
@@ -196,6 +195,8 @@ pub fn reply(query: Query, epochs: [Counters]) -> List<u8> {
 
   bytes
 }
+
+fn header(kind: u8, serial: Padded) -> List<u8> { concat([magic, [version, kind], serial]) }
 
 fn put_be128(edit bytes: List<u8>, total: i128) {
   require total >= 0

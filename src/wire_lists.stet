@@ -4,6 +4,7 @@ part of wire
 const list_header_size = header_size + 21  // What a reply repeats.
 const bare_page_size = list_header_size + 9
 const row_size = 87
+const no_serial: Padded = [0; max_serial_size]
 
 pub data ListQuery {
   id: u32,
@@ -84,9 +85,8 @@ fn parse_list_query(bytes: [u8]) -> ListQuery fails Malformed {
 fn list_header(kind: u8, query: ListQuery) -> List<u8> {
   claim result.size == 47 and has_list_header(result, kind, query)
 
-  var bytes = concat([magic, [version, kind]])
-  if query.bookmark is some(last) { bytes.extend(last.serial) }
-  bytes.grow_to(header_size, 0)
+  var bytes =
+    header(kind, if query.bookmark is some(last) { padded(last.serial) } else { no_serial })
   bytes.put_be32(query.id)
   bytes.push(u8(Int(query.order)))
 
@@ -155,8 +155,7 @@ pub fn list_reply(query: ListQuery, page: Page) -> List<u8> {
 fn row_bytes(row: Row) -> List<u8> {
   claim is_row(result, row)
 
-  var bytes = copy row.serial.bytes
-  bytes.grow_to(max_serial_size, 0)
+  var bytes = padded(row.serial).list()
   bytes.put_be16(row.epoch_count)
   bytes.push(if row.is_shut_out { 1 } else { 0 })
   bytes.put_be64(row.sequence)
