@@ -37,8 +37,11 @@ pub data Report { serial: Serial, reading: Reading }
 // A report, and when it arrived by the collector's clock.
 pub data Received { report: Report, at: Moment }
 
-// Counters added up over epochs, which can take more than 64 bits.
-pub data Lifetime { bytes_written: i128, erase_cycles: i128, reallocated_blocks: i128 }
+// A counter added up over epochs, which can take more than 64 bits. It's built on i128, the widest
+// type that `+` and `sum` work on.
+pub type Total = i128 where it >= 0
+
+pub data Lifetime { bytes_written: Total, erase_cycles: Total, reallocated_blocks: Total }
 
 // An epoch is the time between two rebuilds.
 pub type Drive {

@@ -2,7 +2,7 @@
 must not panic
 
 import u128 { U128 }
-import ./drives { Drive, Lifetime, Padded, Serial, padded }
+import ./drives { Drive, Lifetime, Padded, Serial, Total, padded }
 
 // By serial, or by a lifetime total, highest first and with ties by serial.
 pub type Order = serial | bytes | erases | blocks
@@ -18,12 +18,20 @@ pub data Row {
   sequence: u64,  // the highest that was accepted
   lifetime: Lifetime,
   last_report: ReportTime?,
-} where lifetime.bytes_written >= 0, lifetime.erase_cycles >= 0, lifetime.reallocated_blocks >= 0
+}
 
 pub data Page { drive_count: u64, has_more: Bool, rows: List<Row> }
 
-// A position in an order, which needn't be any drive's. By serial, its total is 0.
+// A position in an order, which needn't be any drive's. By serial, its total is 0. A sender may
+// give any 128 bits for that, which is one more than a Total holds, so totals are compared as
+// U128s.
 pub data Bookmark { serial: Serial, total: U128 }
+
+pub fn widened(total: Total) -> U128 {
+  claim result.value() == total
+
+  u128.wrap(total)
+}
 
 pub spec fn Bookmark.amount(self) -> Int { Int(@total.high) * (1 << 64) + @total.low }
 
@@ -93,14 +101,14 @@ pub fn Row.new(serial: Serial, drive: Drive) -> Row {
 }
 
 pub fn Row.total(self, order: Order) -> U128 {
-  total: i128 = match order {
+  total: Total = match order {
     :serial => 0
     :bytes => @lifetime.bytes_written
     :erases => @lifetime.erase_cycles
     :blocks => @lifetime.reallocated_blocks
   }
 
-  U128 { high: u64(total >> 64), low: u64.wrap(total) }
+  widened(total)
 }
 
 pub fn Row.bookmark(self, order: Order) -> Bookmark {

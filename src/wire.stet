@@ -4,8 +4,10 @@ must not panic
 part wire_lists
 
 import u128 { U128 }
-import ./drives { Counters, Lifetime, Padded, Reading, Report, Serial, max_serial_size, padded }
-import ./listing { Bookmark, Order, Page, ReportTime, Row }
+import ./drives {
+  Counters, Lifetime, Padded, Reading, Report, Serial, Total, max_serial_size, padded,
+}
+import ./listing { Bookmark, Order, Page, ReportTime, Row, widened }
 
 const magic = "WEAR"
 const version = 1
@@ -176,9 +178,9 @@ pub fn reply(query: Query, epochs: [Counters]) -> List<u8> {
   bytes.put_be16(u16(epochs.size))
 
   lifetime = drives.lifetime(epochs)
-  put_be128(edit bytes, lifetime.bytes_written)
-  put_be128(edit bytes, lifetime.erase_cycles)
-  put_be128(edit bytes, lifetime.reallocated_blocks)
+  put_be128(edit bytes, widened(lifetime.bytes_written))
+  put_be128(edit bytes, widened(lifetime.erase_cycles))
+  put_be128(edit bytes, widened(lifetime.reallocated_blocks))
 
   room = (query.size - bare_reply_size) / epoch_size
   for at in Int(query.skip)..min(epochs.size, query.skip + room) {
@@ -198,12 +200,16 @@ pub fn reply(query: Query, epochs: [Counters]) -> List<u8> {
 
 fn header(kind: u8, serial: Padded) -> List<u8> { concat([magic, [version, kind], serial]) }
 
-fn put_be128(edit bytes: List<u8>, total: i128) {
-  require total >= 0
-
+fn put_be128(edit bytes: List<u8>, number: U128) {
   claim bytes.size == old bytes.size + 16 and bytes[..old bytes.size] == old bytes
-  claim has_total_at(bytes, old bytes.size, total)
+  claim has_total_at(bytes, old bytes.size, number.value())
 
-  bytes.put_be64(u64(total >> 64))
-  bytes.put_be64(u64.wrap(total))
+  bytes.put_be64(number.high)
+  bytes.put_be64(number.low)
+}
+
+fn load_be128(bytes: [u8], at: Size) -> U128 {
+  require at + 16 <= bytes.size
+
+  U128 { high: bytes.load_be64(at), low: bytes.load_be64(at + 8) }
 }

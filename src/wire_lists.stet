@@ -69,7 +69,7 @@ fn parse_list_query(bytes: [u8]) -> ListQuery fails Malformed {
 
   if bytes.size < bare_page_size + row_size { fail :wrong_size }
   order = Order.all.get(bytes[30]) else fail :unknown_order
-  total = U128 { high: bytes.load_be64(31), low: bytes.load_be64(39) }
+  total = load_be128(bytes, 31)
   field = bytes[6..header_size]
   bookmark: Bookmark? = if field.all(byte => byte == 0) {
     none
@@ -89,10 +89,7 @@ fn list_header(kind: u8, query: ListQuery) -> List<u8> {
     header(kind, if query.bookmark is some(last) { padded(last.serial) } else { no_serial })
   bytes.put_be32(query.id)
   bytes.push(u8(Int(query.order)))
-
-  total = query.bookmark?.total else u128.zero
-  bytes.put_be64(total.high)
-  bytes.put_be64(total.low)
+  put_be128(edit bytes, query.bookmark?.total else u128.zero)
   bytes
 }
 
@@ -159,9 +156,9 @@ fn row_bytes(row: Row) -> List<u8> {
   bytes.put_be16(row.epoch_count)
   bytes.push(if row.is_shut_out { 1 } else { 0 })
   bytes.put_be64(row.sequence)
-  put_be128(edit bytes, row.lifetime.bytes_written)
-  put_be128(edit bytes, row.lifetime.erase_cycles)
-  put_be128(edit bytes, row.lifetime.reallocated_blocks)
+  put_be128(edit bytes, widened(row.lifetime.bytes_written))
+  put_be128(edit bytes, widened(row.lifetime.erase_cycles))
+  put_be128(edit bytes, widened(row.lifetime.reallocated_blocks))
   bytes.put_be64(u64(row.last_report else 0))
   bytes
 }
@@ -226,10 +223,13 @@ fn parse_flag(byte: u8) -> Bool? {
   }
 }
 
-// No drive's epochs can add up to 2^127.
-fn parse_total(bytes: [u8], at: Size) -> i128? {
-  claim if result is some(total) { total >= 0 and has_total_at(bytes, at, total) }
+fn parse_total(bytes: [u8], at: Size) -> Total? {
+  require at + 16 <= bytes.size
 
-  high = try Int.of(try bytes.be64(at))
-  (i128(high) << 64) + try bytes.be64(at + 8)
+  claim if result is some(total) { has_total_at(bytes, at, total) }
+
+  // No drive's epochs can add up to 2^127, which is too much for a Total.
+  number = load_be128(bytes, at)
+  if number.high >= (1 << 63) { return none }
+  number.wrap_to_i128()
 }
