@@ -3,13 +3,14 @@
 // One task reads the socket, so that a burst isn't lost while the disk is busy. Another handles
 // what has queued up meanwhile, with one write for all of it. There's only one of those, because
 // overlapping writes could be saved out of order, and close an epoch before its last report.
+import addr
 import logging
 import net
 import queue
 import tasks
 import server/rules
 import server/saved_state
-import ./drives { Outcome, Received, Rejection, Report }
+import ./drives { Outcome, Received, Rejection }
 import ./fleet_cache { FleetCache }
 import ./state { State, database }
 import ./warnings { Warnings }
@@ -84,7 +85,10 @@ fn receive(socket: net.Socket, inbox: Inbox) -> Bool {
     match Udp.receive(socket, edit bytes, max_datagram_size) {
       :ok(_, sender) => {
         request = wire.parse(bytes) catch reason {
-          rejections.log("rejected a datagram", [("reason", "{reason.name}"), from_field(sender)])
+          rejections.log("rejected a datagram", [
+            ("reason", "{reason.name}"),
+            from_field(sender.endpoint()),
+          ])
           continue
         }
 
@@ -120,7 +124,7 @@ fn handle_until_closed(socket: net.Socket, inbox: Inbox, edit cache: FleetCache,
 spec fn reports_in(batch: [Arrival]) -> [Received] {
   batch.filter_map(arrival => {
     if arrival.request is :report(report) {
-      some(Received { report, at: arrival.at })
+      some(Received { report, at: arrival.at, sender: arrival.sender.endpoint() })
     } else {
       none
     }
@@ -138,12 +142,7 @@ fn handle_batch(
   // All of the reports are saved, in order and each with its time and sender, before any query is
   // answered.
   spec reported = batch.filter(arrival => arrival.request is :report(_))
-  claim before save(to_save, from, limit, _) {
-    to_save == reports_in(batch)
-      and from == reported.map(arrival => arrival.sender)
-      and limit == max_drives
-  }
-
+  claim before save(to_save, limit, _) { to_save == reports_in(batch) and limit == max_drives }
   claim save.calls.size == if reported.is_empty() { 0 } else { 1 }
   claim before answer_queries(_, answered, _) {
     answered == batch and (reported.is_empty() or save returned _)
@@ -151,14 +150,13 @@ fn handle_batch(
 
   claim answer_queries.calls.size == 1
 
-  var reports = List<Received>(), senders = List<net.Peer>()
+  var reports = List<Received>()
   for arrival in batch {
     :report(report) = arrival.request else continue
-    reports.push(Received { report, at: arrival.at })
-    senders.push(arrival.sender)
+    reports.push(Received { report, at: arrival.at, sender: arrival.sender.endpoint() })
   }
 
-  if not reports.is_empty() { save(reports, senders, max_drives, edit allowances) }
+  if not reports.is_empty() { save(reports, max_drives, edit allowances) }
 
   // Doing this for every batch leaves a list query with no backlog of edits to wait for.
   cache.catch_up(database.state())
@@ -168,15 +166,10 @@ fn handle_batch(
 }
 
 // Reports that can't be saved are as good as lost on the way, and the next ones make up for them.
-fn save(reports: [Received], senders: [net.Peer], max_drives: Size, edit allowances: Allowances) {
-  require senders.size == reports.size
-
+fn save(reports: [Received], max_drives: Size, edit allowances: Allowances) {
   claim saved_state.Database.change.calls.size == 1
   claim before State.merge_all(_, merged, limit) { merged == reports and limit == max_drives }
-  claim before log_outcome(_, report, sender, _) {
-    (reports.get(log_outcome.calls.size) is some(received) and received.report == report)
-      and senders.get(log_outcome.calls.size) == some(sender)
-  }
+  claim before log_outcome(_, logged, _) { reports.get(log_outcome.calls.size) == some(logged) }
 
   outcomes = database.change(rules.no_caller(), (state, _) => {
     // What the store gets back is the table that the reports were merged into.
@@ -192,25 +185,23 @@ fn save(reports: [Received], senders: [net.Peer], max_drives: Size, edit allowan
     ])
   }
 
-  for at, outcome in outcomes {
-    log_outcome(outcome, reports[at].report, senders[at], edit allowances)
-  }
+  for at, outcome in outcomes { log_outcome(outcome, reports[at], edit allowances) }
 }
 
-fn log_outcome(outcome: Outcome, report: Report, sender: net.Peer, edit allowances: Allowances) {
+fn log_outcome(outcome: Outcome, received: Received, edit allowances: Allowances) {
   match outcome {
     :first_seen | :updated | :stale => {}
     :opened_epoch(number) => logging.info("opened an epoch", [
-      ("serial", "{report.serial}"),
+      ("serial", "{received.report.serial}"),
       ("epoch", "{number}"),
-      from_field(sender),
+      from_field(received.sender),
     ])
-    :newly_shut_out => log_rejection(:too_many_epochs, report, sender, edit allowances)
-    :rejected(reason) => log_rejection(reason, report, sender, edit allowances)
+    :newly_shut_out => log_rejection(:too_many_epochs, received, edit allowances)
+    :rejected(reason) => log_rejection(reason, received, edit allowances)
   }
 }
 
-fn log_rejection(reason: Rejection, report: Report, sender: net.Peer, edit allowances: Allowances) {
+fn log_rejection(reason: Rejection, received: Received, edit allowances: Allowances) {
   edit warnings = if reason is :sequence_far_behind {
     allowances.far_behind
   } else {
@@ -219,13 +210,13 @@ fn log_rejection(reason: Rejection, report: Report, sender: net.Peer, edit allow
 
   warnings.log("rejected a report", [
     ("reason", "{reason.name}"),
-    ("serial", "{report.serial}"),
-    from_field(sender),
+    ("serial", "{received.report.serial}"),
+    from_field(received.sender),
   ])
 }
 
-fn from_field(sender: net.Peer) -> (LogLine, LogLine) {
-  ("from", if sender.endpoint() is some(endpoint) { "{endpoint}" } else { "a Unix socket" })
+fn from_field(sender: addr.Endpoint?) -> (LogLine, LogLine) {
+  ("from", if sender is some(endpoint) { "{endpoint}" } else { "a Unix socket" })
 }
 
 type Answering = done | out_of_time

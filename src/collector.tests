@@ -3,7 +3,7 @@ import fake_net
 import sim
 import system { FakeDisk, FakeEnv, FakeLog }
 import server/saved_state
-import ./drives { Lifetime, Serial }
+import ./drives { Lifetime, Report, Serial }
 import ./fleet { Member, Step, is_at_most, play, serial_of }
 import ./samples {
   counters, list_query_bytes, morning, numbered_serials, query_bytes, reading, report_bytes, total,

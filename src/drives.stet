@@ -3,6 +3,7 @@ must not panic
 
 part drive_guarantees
 
+import addr
 import server/store
 
 pub const max_serial_size = 20
@@ -34,8 +35,8 @@ pub data Reading { sequence: u64, power_ons: u32, counters: Counters }
 
 pub data Report { serial: Serial, reading: Reading }
 
-// A report, and when it arrived by the collector's clock.
-pub data Received { report: Report, at: Moment }
+// A report, and when it arrived by the collector's clock. Its sender is only for the log.
+pub data Received { report: Report, at: Moment, sender: addr.Endpoint? = none }
 
 // A counter added up over epochs, which can take more than 64 bits. It's built on i128, the widest
 // type that `+` and `sum` work on.

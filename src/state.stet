@@ -203,7 +203,8 @@ pub fn State.merge_all(edit self, reports: [Received], max_drives: Size) -> List
   // Each report is merged once, in order and with its own time.
   claim result.size == reports.size and State.merge.calls.size == reports.size
   claim before State.merge(_, report, at, limit) {
-    Received { report, at } == reports[State.merge.calls.size] and limit == max_drives
+    received = reports[State.merge.calls.size]
+    report == received.report and at == received.at and limit == max_drives
   }
 
   // No report is skipped, and one that's accepted is there for a query to find.
