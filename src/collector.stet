@@ -223,81 +223,68 @@ type Answering = done | out_of_time
 
 fn answer_queries(socket: net.Socket, batch: [Arrival], edit cache: FleetCache) -> Answering {
   // Until time runs out, each query gets one reply, sent to its sender. Nothing else gets any.
-  spec asked = batch.filter(arrival => arrival.request is :query(_))
-  spec listed = batch.filter(arrival => arrival.request is :list(_))
+  spec queries = batch.filter(arrival => arrival.request is :query(_) | :list(_))
   claim if result is :done {
-    answer.calls.size == asked.size and answer_list.calls.size == listed.size
+    send_reply.calls.size == queries.size
   } else {
-    (last answer returned :out_of_time) or (last answer_list returned :out_of_time)
+    last send_reply returned :out_of_time
   }
 
-  claim before answer(_, asker, query) {
-    asked.get(answer.calls.size) is some(arrival)
-      and arrival.sender == asker
-      and arrival.request == :query(query)
-  }
-
-  claim before answer_list(_, asker, query, _) {
-    listed.get(answer_list.calls.size) is some(arrival)
-      and arrival.sender == asker
-      and arrival.request == :list(query)
+  // Each reply is built anew for its query, and is no larger than that.
+  claim before send_reply(_, to, bytes) {
+    build_drive_reply.calls.size + build_list_reply.calls.size == send_reply.calls.size + 1
+      and queries.get(send_reply.calls.size) is some(arrival)
+      and to == arrival.sender
+      and match arrival.request {
+        :report(_) => false
+        :query(query) => bytes.size <= query.size
+          and (last build_drive_reply(asked) returned built and asked == query and bytes == built)
+        :list(query) => bytes.size <= query.size
+          and (last build_list_reply(asked, _) returned built and asked == query and bytes == built)
+      }
   }
 
   for arrival in batch {
-    answering = match arrival.request {
+    reply = match arrival.request {
       :report(_) => continue
-      :query(query) => answer(socket, arrival.sender, query)
-      :list(query) => answer_list(socket, arrival.sender, query, edit cache)
+      :query(query) => build_drive_reply(query)
+      :list(query) => build_list_reply(query, edit cache)
     }
 
-    if answering is :out_of_time { return :out_of_time }
+    if send_reply(socket, arrival.sender, reply) is :out_of_time { return :out_of_time }
   }
 
   :done
 }
 
 // A reply shows only what's on disk, so a crash can't take back a total that someone has seen.
-fn answer(socket: net.Socket, asker: net.Peer, query: wire.Query) -> Answering {
-  claim never uses network except [Udp.reply]
-  claim Udp.reply.calls.size == 1
-  claim (result is :out_of_time) == (last Udp.reply returned :timed_out | :canceled)
-  claim before Udp.reply(_, to, bytes) {
-    to == asker
-      and bytes.size <= query.size
-      and (last State.epochs(searched, serial) returned epochs
-        and (last saved_state.Database<State>.state returned saved
-          and identical(searched, saved.value))
-        and serial == query.serial
-        and bytes == wire.reply(query, epochs))
-  }
+fn build_drive_reply(query: wire.Query) -> List<u8> {
+  claim last State.epochs(searched, serial) returned epochs
+    and (last saved_state.Database<State>.state returned saved and identical(searched, saved.value))
+    and serial == query.serial
+    and result == wire.reply(query, epochs)
 
-  // Any datagram can be lost, so the asker has to be ready to ask again.
-  sending = Udp.reply(socket, asker, wire.reply(query, database.state().epochs(query.serial)))
-  if sending is :timed_out | :canceled { :out_of_time } else { :done }
+  wire.reply(query, database.state().epochs(query.serial))
 }
 
-fn answer_list(
-  socket: net.Socket,
-  asker: net.Peer,
-  query: wire.ListQuery,
-  edit cache: FleetCache,
-) -> Answering {
-  claim never uses network except [Udp.reply]
-  claim Udp.reply.calls.size == 1
-  claim (result is :out_of_time) == (last Udp.reply returned :timed_out | :canceled)
-  claim before Udp.reply(_, to, bytes) {
-    to == asker
-      and bytes.size <= query.size
-      and (last FleetCache.page(_, followed, order, bookmark, max_rows) returned page
-        and (last saved_state.Database<State>.state returned saved
-          and identical(followed, saved.value))
-        and order == query.order
-        and bookmark == query.bookmark
-        and max_rows == query.max_rows()
-        and bytes == wire.list_reply(query, page))
-  }
+fn build_list_reply(query: wire.ListQuery, edit cache: FleetCache) -> List<u8> {
+  claim last FleetCache.page(_, followed, order, bookmark, max_rows) returned page
+    and (last saved_state.Database<State>.state returned saved and identical(followed, saved.value))
+    and order == query.order
+    and bookmark == query.bookmark
+    and max_rows == query.max_rows()
+    and result == wire.list_reply(query, page)
 
   page = cache.page(database.state(), query.order, query.bookmark, query.max_rows())
-  sending = Udp.reply(socket, asker, wire.list_reply(query, page))
-  if sending is :timed_out | :canceled { :out_of_time } else { :done }
+  wire.list_reply(query, page)
+}
+
+fn send_reply(socket: net.Socket, asker: net.Peer, reply: [u8]) -> Answering {
+  claim never uses network except [Udp.reply]
+  claim Udp.reply.calls.size == 1
+  claim before Udp.reply(_, to, bytes) { to == asker and bytes == reply }
+  claim (result is :out_of_time) == (last Udp.reply returned :timed_out | :canceled)
+
+  // Any datagram can be lost, so the asker has to be ready to ask again.
+  if Udp.reply(socket, asker, reply) is :timed_out | :canceled { :out_of_time } else { :done }
 }

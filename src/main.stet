@@ -20,16 +20,14 @@ claim never uses network except [
   net.listen_udp,
   LocalPort,
   Udp.receive,
-  collector.answer,
-  collector.answer_list,
+  collector.send_reply,
   list_command.run,
 ]
 
 claim never uses saved_state.Database.change except [collector.save]
 
 // Each of those is only reached by way of the function whose claims say how it's called.
-claim never uses collector.answer except [collector.answer_queries]
-claim never uses collector.answer_list except [collector.answer_queries]
+claim never uses collector.send_reply except [collector.answer_queries]
 claim never uses collector.answer_queries except [collector.handle_batch]
 claim never uses collector.save except [collector.handle_batch]
 claim never uses collector.handle_batch except [collector.handle_until_closed]
