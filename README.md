@@ -1,16 +1,20 @@
 # Wear telemetry collector
-A UDP server that merges the wear counters that storage drives report, and answers queries for a drive's totals or for a list of the fleet, most worn first. It ignores duplicates and late reports. When a rebuilt drive starts its counters over, it closes that drive's *epoch* and opens a new one, and the lifetime totals add up all of the epochs.
+This program keeps track of how worn a fleet's storage drives are. Each drive sends it a small UDP *report* of its bytes written, erase cycles and reallocated blocks. The collector saves those, ignoring duplicates and late reports, and you can query it for one drive's totals or list the whole fleet, most worn first.
 
-    stet build
-    tmp/main --listen 127.0.0.1:9125 --data data
+A drive that's rebuilt starts its counters over. The collector then closes that drive's *epoch* and opens a new one, and the drive's *lifetime* totals add up all of its epochs.
 
-The table is saved in the `--data` folder. It holds 100,000 drives unless you set `--max-drives`, each with up to 100 epochs. Allow 900 MB of memory and 8 GB of disk for that many, since any sender can fill it. The largest table's folder peaks at 2 to 3 GB under a stream of reports, and has reached 4.1 GB in an upgrade straight after a crash.
+## A first run
+Build the collector and start it. It saves its table of drives in the folder `data`, and runs until you stop it.
 
-Rejected datagrams and new epochs are logged on standard error. An epoch's line may be lost in a crash, so the saved table is the record. Reports aren't signed, so read "What a forged report can do" before you deploy it. Nor are queries, so **anyone who can reach the collector can learn every serial,** and each drive's wear and when it last reported.
+```sh
+stet build
+tmp/main --listen 127.0.0.1:9125 --data data
+```
 
-This sends a report from before a rebuild and one from after it, and prints `2 epochs, 5300 bytes written`:
+It's ready once it prints `listening on 127.0.0.1:9125`, after some warnings that are explained below. In a second terminal, play the part of a drive named `SN-1`. This sends a report from before a rebuild and one from after it, and then a query for the drive's totals:
 
-```python
+```sh
+python3 - <<'END'
 import socket, struct
 
 collector = socket.socket(socket.AF_INET, socket.SOCK_DGRAM)
@@ -20,20 +24,44 @@ collector.settimeout(2)
 def header(kind):
     return struct.pack(">4sBB20s", b"WEAR", 1, kind, b"SN-1")
 
+# Power-on count, sequence number, bytes written, erase cycles and reallocated blocks.
 collector.send(header(1) + struct.pack(">I4Q", 40, 1, 5000, 12, 3))
 collector.send(header(1) + struct.pack(">I4Q", 1, 2, 300, 1, 0))
 collector.send(header(2).ljust(1200, b"\0"))
 reply = collector.recv(1200)
 print(int.from_bytes(reply[32:34], "big"), "epochs,", int.from_bytes(reply[34:50], "big"), "bytes written")
+END
+```
+```text
+2 epochs, 5300 bytes written
 ```
 
-## Listing the fleet
-`list` asks a running collector for its drives, and opens no data folder. It prints them with tabs between the fields:
+Now list the fleet. The fields have tabs between them, and your time will differ.
 
-    $ tmp/main list --from 127.0.0.1:9125 --by blocks --at-least 3
-    serial  epochs  bytes_written  erase_cycles  reallocated_blocks  sequence  status  last_report
-    a       1       5300           2             9                   7         ok      2027-01-07T08:00:00Z
-    B       2       5400           13            3                   3         ok      2026-11-30T21:14:05Z
+```sh
+tmp/main list --from 127.0.0.1:9125
+```
+```text
+serial  epochs  bytes_written  erase_cycles  reallocated_blocks  sequence  status  last_report
+SN-1    2       5300           13            3                   2         ok      2027-01-07T08:00:00Z
+```
+
+### The first start's warnings
+A first run logs these three lines, and none of them means that anything has failed.
+
+- `app: WARNING: the data folder has no store` means that the collector is starting with an empty table. From then on, put `DATA_THERE=1` in its environment, so that it refuses to start if the folder is missing or mistyped.
+- `backup: the server doesn't know of any backup outside this machine` is a reminder that comes at every start. The collector can't see the backups that you make as "Backing up and restoring" says, so put `BACKUP_SENT=none` in its environment to turn the reminder off.
+- `journal: state wasn't in data, so a new empty one was created there` means that it has made the table's files.
+
+## Before you deploy it
+Reports aren't signed, so read "What a forged report can do". Nor are queries, so **anyone who can reach the collector can learn every serial,** and each drive's wear and when it last reported.
+
+The table holds 100,000 drives unless you set `--max-drives`, each with up to 100 epochs. Allow 900 MB of memory and 8 GB of disk for that many, since any sender can fill it. The largest table's folder peaks at 2 to 3 GB under a stream of reports, and has reached 4.1 GB in an upgrade straight after a crash. The folder also holds the table's *secret*, a random key that stops anyone from choosing serials that would slow the table down.
+
+Rejected datagrams and new epochs are logged on standard error. An epoch's line may be lost in a crash, so the saved table is the record.
+
+## Listing the fleet
+`list` asks a running collector for its drives, and opens no data folder. These options choose which drives it prints, and in what order. For example, `--by blocks --at-least 3` prints those with three or more reallocated blocks, worst first.
 
 | Option | Meaning |
 |-|-|
@@ -41,7 +69,7 @@ print(int.from_bytes(reply[32:34], "big"), "epochs,", int.from_bytes(reply[34:50
 | `--at-least N` | Keep the drives whose chosen total is N or more. It can't go with `--by serial` |
 | `--top N` | Keep the first N of those |
 
-The sequence number is the drive's highest accepted one. The status is `shut_out` for a drive that's rejected for `too_many_epochs`, and otherwise `ok`.
+The sequence number is the drive's highest accepted one. The status is `ok`, unless the drive was rebuilt with all 100 of its epochs used. Then it's `shut_out` for good, and its newer reports are rejected for `too_many_epochs`.
 
 `last_report` is when the drive's last accepted report arrived, by the collector's clock and always in UTC. An idle drive's next report counts, though it has no new wear. A repeated, late or rejected one doesn't, so a drive that's shut out or being ignored (see below) looks quiet even while it's sending. If the clock is set back, a drive's next time follows it. A drive that was saved before the collector kept times has `-` until its next report is accepted. Once a time is saved, a build from before then refuses the data folder, so back it up if you may go back.
 
@@ -107,7 +135,7 @@ To restore it, as the user that runs the collector:
 The table is then as it was at the backup, times included. Each drive's next report brings its open epoch up to date, unless the drive has been rebuilt since, and then its wear between the backup and that rebuild is lost.
 
 ## How a rebuild is told
-A report is *newer* if its sequence number is above all of its drive's accepted ones. A newer report shows a rebuild exactly when its power-on count fell, or its bytes written is less than half of the open epoch's, whatever its count. Exactly half isn't less. Erase cycles and reallocated blocks play no part.
+A report is *newer* if its sequence number is above all of its drive's accepted ones. A newer report shows a rebuild exactly when its power-on count fell, or its bytes written is less than half of the open epoch's, whatever its count. Exactly half isn't less. Erase cycles and reallocated blocks play no part. Within an epoch, each total is the highest that an accepted report gave.
 
 The reports can't always settle it, so the rule can be wrong in two ways:
 - **It can miss a rebuild,** if by the first report to arrive the drive is back at its old power-on count or above, and has written at least half of the open epoch's bytes. The two epochs are then taken for one, and the lifetime shows too little wear.
@@ -142,7 +170,7 @@ A **report** is exactly 62 bytes, and gets no reply. Its counters are running to
 | Offset | Bytes | Field |
 |-|-|-|
 | 26 | 4 | Power-on count |
-| 30 | 8 | Sequence number, which rises with every report and **never starts over, even after a rebuild** |
+| 30 | 8 | Sequence number, which rises with every report and **never starts over, even after a rebuild.** Firmware can use a clock for it |
 | 38 | 3 × 8 | Bytes written, erase cycles, reallocated blocks |
 
 A **query** is at least 82 bytes. Its reply is never larger than it is, so add 24 bytes for each epoch that you want listed.
@@ -235,6 +263,7 @@ Before each write, the store also checks that no total has fallen, no closed epo
 - That the parts add up to a working server. It's compared with a plain model, and the built program is run with a full table.
 - That a total or a time which a reply has shown survives crashes, power failures and disk faults.
 - That a restart takes no more memory, at once or as wear is added, and that new wear is saved after one.
+- That the first run above prints what it shows.
 - That the commands above back up and restore a table, and refuse an archive that's cut short.
 - That data from before times were kept still opens, and its drives have no time until they report.
 - That listings show the saved table as it is at that moment, through restarts and disk faults, and don't depend on the secret.
