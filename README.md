@@ -213,66 +213,75 @@ A *walk* starts at the beginning, and uses each page's last row as the next book
 
 Anything but a report, a query or a list query is malformed.
 
-## What's proved
-src/guarantees.stet has the rules that span several reports, and src/walks.stet those that span several pages. The other claims are at the top of their functions.
+## What's proved, and what's only tested
+A rule is *proved* if `stet prove --thorough` shows that it holds for every input. It's *only tested* if `stet test --thorough --scripts` tries it on some.
 
-**Every saved change**
+In short, it's proved that the table's totals never fall, that its closed epochs never change, that merging a report twice counts it once, and that a malformed datagram changes nothing and gets no reply. Surviving a crash, keeping listings up to date, the log, speed and memory are only tested.
+
+The proofs are about the table as a value, and not about the disk. They take the libraries' word for the store's rows, maps, sorting, the queue, the socket, the clock, random bytes and SipHash. They say nothing of how long a report or a query takes, or of what that might give away about the secret.
+
+### The saved table
+These are proved:
 - From one query to the next, no lifetime total falls, no closed epoch changes and no drive is dropped, whatever the reports say and whatever their order.
 - The collector saves a change only when it has reports to merge, and so never for a query or as it starts.
 
-**Merging a report.** These rules, and those for a drive's time, are proved of the merge. That the collector changes nothing else when it saves a batch of reports is only tested. A batch that can't be saved, as on a full disk, is dropped.
-- A report that arrives again leaves the table exactly as it was, at any time and even with others in between. That includes a drive's first report and a rejected one, as long as `--max-drives` stays the same.
-- A report whose sequence number isn't above all of its drive's accepted ones changes nothing, so it's never taken for a rebuild. It's rejected as `sequence_far_behind` exactly when that number is less than half of the highest. Logging that is only tested.
-- A new drive is accepted exactly when the table has room. A known drive's newer report is always accepted, until the drive is rebuilt with all 100 epochs used. From then on, that drive never changes.
-- For a known drive, an accepted report opens an epoch with its own counters exactly when it shows a rebuild by the rule above. Otherwise each of the open epoch's totals becomes the higher of the two.
-- A drive whose power-on count doesn't fall, and whose bytes written stays at half of its open epoch's or more, never gets a new epoch, in whatever order its reports arrive.
-- A rebuilt drive's first two reports give the same one new epoch whether they arrive in order, swapped, or with the first one lost. That's if the drive has an epoch to spare, both reports have less than half of the old epoch's bytes, and no count falls from the first to the second.
-- A query for an accepted report's serial finds an epoch with at least that report's counters, then and after any later reports.
-- A report never touches a drive that's stored under another serial, even if their hashes are equal.
+Before each write, the store also checks that no total has fallen, no closed epoch has changed and the secret is the same. Otherwise it saves nothing.
 
-**A drive's time**
-- The clock is read for each report after it's received, and that time goes with it into the table.
-- An accepted report sets its drive's time to that, even with no new wear or an earlier clock. No other report changes it, so a quiet drive keeps its time whatever other drives send, and however often its old reports are repeated.
-- What becomes of a report, and its drive's epochs afterward, don't depend on any time. Nor does a row's place in an order.
+These are only tested:
+- A total or a time that a reply has shown survives crashes, power failures and disk faults.
+- A restart takes no more memory, at once or as wear is added, and new wear is saved after one.
+- The commands above back up and restore a table, and refuse an archive that's cut short.
+- Data from before times were kept still opens, and its drives have no time until they report.
 
-**The secret**
+### Merging a report
+These are proved of the merge:
+- **Repeats.** A report that arrives again leaves the table exactly as it was, even with others in between. That includes a drive's first report and a rejected one, as long as `--max-drives` stays the same.
+- **Late reports.** A report that isn't newer changes nothing. It's rejected as `sequence_far_behind` exactly when its number is less than half of the highest accepted one.
+- **Limits.** A new drive is accepted exactly when the table has room. A known drive's newer report is always accepted, until the drive is rebuilt with all 100 epochs used. From then on, that drive never changes.
+- **Rebuilds.** A known drive's accepted report opens an epoch with its own counters exactly when it shows a rebuild by the rule above. Otherwise each of the open epoch's totals becomes the higher of the two.
+- **Small slips.** A drive whose power-on count doesn't fall, and whose bytes written stays at half of its open epoch's or more, never gets a new epoch, in whatever order its reports arrive.
+- **Reordering.** A rebuilt drive's first two reports give the same one new epoch whether they arrive in order, swapped, or with the first one lost. That's if the drive has an epoch to spare, both have less than half of the old epoch's bytes, and no count falls from the first to the second.
+- **Accepted wear.** A query for an accepted report's serial finds an epoch with at least that report's counters, then and after any later reports.
+- **Other drives.** A report never touches a drive with another serial, even if their hashes are equal.
+- **Times.** An accepted report sets its drive's time to what the clock said after it was received, and no other report changes that. What becomes of a report, and its drive's epochs afterward, don't depend on any time.
+
+A batch of reports that can't be saved, as on a full disk, is dropped. These are only tested:
+- The collector changes nothing else when it saves a batch.
+- No wear is counted twice in a simulated fleet whose reports are lost, repeated and delayed.
+
+### The secret
+These are proved:
 - It's 16 bytes from the system's random source, and never changes once it's saved. A serial is placed by its SipHash-2-4 under that secret.
 - What becomes of a report, and which epochs a query finds, don't depend on it.
 
-**Listings** come from a copy of the drives' rows that's kept sorted in memory. That it keeps up with the saved table is only tested.
-- A row that's made from a drive has the number of epochs and the totals that a query shows for that drive. It has the drive's time, rounded down to a second, for any time from 1970-01-01T00:00:01Z to the end of 9999, and none for a drive that has none.
-- A page has the copy's first drives after the bookmark, in order and as many as fit, and says correctly how many drives there are and whether more follow. Reading it changes no row, and saves nothing.
-- As long as no drive is dropped from the copy and no total falls, a walk lists no drive twice. A finished walk has every drive that was there when it began and whose total in that order stayed the same.
-- `list`'s sorting step keeps only rows that qualify, and puts them in order. Without `--top`, it keeps each of them once. With it, it keeps the right number, and leaves out no row that comes before one that it keeps. That it then repeats no row is only tested.
-- `list` uses no files.
+These are only tested:
+- Serials that were crafted against one secret are spread out under another.
+- Listings don't depend on it, and only their owner can read the files that hold it.
 
-**The datagrams**
-- The parser accepts exactly the reports, queries and list queries above, and reads each field from its offset.
-- A reply has the fields above, with exact totals and as many epochs as fit, and is never larger than its query.
-- A list reply has its page's fields at the offsets above, and is never larger than its query. `list`'s parser takes a reply only if it repeats the query and has those fields.
-- Parsing, merging into a drive and writing out a reply's bytes can't panic.
-- Each datagram that's received goes to the parser whole. It's queued, once and with its sender, only if the parser accepts it. The task that receives it can't send anything or reach the table.
-- Each batch that's taken from that queue is handled once. Its reports are handed to the store in order. Then, until the time for its replies runs out, each query gets one reply, sent to its sender and built from its serial's epochs in the saved table, or for a list query from the page that it asked for. The collector sends no other datagram.
+### Listings
+Listings come from a copy of the drives' rows that's kept sorted in memory. These are proved:
+- **Rows.** A row that's made from a drive has the number of epochs and the totals that a query shows. It has the drive's time, rounded down to a second, for any time from 1970-01-01T00:00:01Z to the end of 9999, and none if the drive has none. That time plays no part in any order.
+- **Pages.** A page has the copy's first drives after the bookmark, in order and as many as fit. It says correctly how many drives there are and whether more follow. Reading it changes no row, and saves nothing.
+- **Walks.** As long as no drive is dropped from the copy and no total falls, a walk lists no drive twice. A finished walk has every drive that was there when it began and whose total in that order stayed the same.
+- **`list`.** It uses no files. Its sorting step keeps only rows that qualify, and puts them in order. Without `--top`, that keeps each of them once. With it, that keeps the right number, and leaves out no row that comes before one that it keeps.
 
-**Where the proofs stop.** They take the libraries' word for the store's rows, maps, sorting, the queue, the socket, the clock, random bytes and SipHash. They're about the table as a value, and not about the disk. They say nothing of how long a report or a query takes, or of what that might give away about the secret.
+These are only tested:
+- The copy keeps up with the saved table, so a listing shows the table as it is at that moment, through restarts and disk faults.
+- `list` asks for every page, tries again, ignores other replies, and prints nothing unless it has the whole fleet.
+- `list` follows its options, repeats no row under `--top`, and prints the fields above with their times in UTC, within 10 seconds for a full table.
 
-## What's checked at run time
-Before each write, the store also checks that no total has fallen, no closed epoch has changed and the secret is the same. It saves nothing if one has.
+### Receiving and replying
+These are proved:
+- **Parsing.** The parser accepts exactly the reports, queries and list queries above, and reads each field from its offset. `list` takes a reply only if it repeats the query and has the fields above.
+- **Replies.** A reply has the fields above, with exact totals and as many epochs as fit, and a list reply has its page's fields. Neither is ever larger than its query.
+- **Panics.** Parsing, merging into a drive and writing out a reply's bytes can't panic.
+- **The queue.** Each datagram that's received goes to the parser whole. It's queued, once and with its sender, only if the parser accepts it. The task that receives it can't send anything or reach the table.
+- **Batches.** Each batch from that queue is handled once, and its reports are handed to the store in order. Then, until the time for its replies runs out, each query gets one reply, sent to its sender. That's built from its serial's epochs in the saved table, or from the page that it asked for. The collector sends no other datagram.
 
-## What's only tested
-- That the parts add up to a working server. It's compared with a plain model, and the built program is run with a full table.
-- That a total or a time which a reply has shown survives crashes, power failures and disk faults.
-- That a restart takes no more memory, at once or as wear is added, and that new wear is saved after one.
-- That the first run above prints what it shows.
-- That the commands above back up and restore a table, and refuse an archive that's cut short.
-- That data from before times were kept still opens, and its drives have no time until they report.
-- That listings show the saved table as it is at that moment, through restarts and disk faults, and don't depend on the secret.
-- That `list` asks for every page, tries again, ignores other replies, and prints nothing unless it has the whole fleet.
-- That `list` follows its options and prints the lines above, with their times in UTC, within 10 seconds for a full table.
-- That no wear is counted twice in a simulated fleet whose reports are lost, repeated and delayed.
-- That serials crafted against one secret are spread out under another, and that only their owner can read the files that hold the secret.
-- That 100,000 datagrams that have been read can wait for the disk, and that a shutdown saves them.
-- That a batch's replies get enough time, and that slow ones only briefly hold up a report or a shutdown.
-- That the collector carries on after a harmless error on its socket, and exits with 1 when the socket fails.
-- What the log says, and its rate limits.
-- The options, and the default limit on drives.
+These are only tested:
+- The parts add up to a working server. It's compared with a plain model, and the built program is run with a full table and through the first run above.
+- 100,000 datagrams that have been read can wait for the disk, and a shutdown saves them.
+- A batch's replies get enough time, and slow ones only briefly hold up a report or a shutdown.
+- The collector carries on after a harmless error on its socket, and exits with 1 when the socket fails.
+- The log says what it should, and keeps to its rate limits.
+- The collector follows its options, and its default limit on drives.
